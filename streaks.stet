@@ -24,5 +24,21 @@ pub fn by_key<Item, Label: Key + Copy + Owned>(
   label_of: pure fn(Item) -> Label,
   length_of: pure fn(Item) -> Int,
 ) -> Timeline<Label> fails BadLength {
-  Timeline { runs: grouping.runs_by_key(items, label_of, length_of) }
+  Timeline { runs: grouping.find_runs(items, index => label_of(items[index]), length_of) }
+}
+
+// Groups items that have no labels. A run goes on for as long as belong_together(previous, next)
+// is true, and the labels are numbers, counted from 0.
+//
+// A run that picks up where an earlier one left off gets that run's number, so that the break
+// between them can be bridged. That's when the earlier run's last item and its own first item
+// belong together, and at most look_past runs lie between them.
+pub fn by_neighbors<Item>(
+  items: [Item],
+  belong_together: pure fn(Item, Item) -> Bool,
+  length_of: pure fn(Item) -> Int,
+  look_past: Size = 1,
+) -> Timeline<Int> fails BadLength {
+  numbers = grouping.number_groups(items, belong_together, look_past)
+  Timeline { runs: grouping.find_runs(items, index => numbers[index], length_of) }
 }

@@ -14,9 +14,10 @@ pub BadLength is Shown {
   }
 }
 
-pub fn runs_by_key<Item, Label: Equal + Owned>(
+// label_at is given each item's position.
+pub fn find_runs<Item, Label: Equal + Owned>(
   items: [Item],
-  label_of: pure fn(Item) -> Label,
+  label_at: pure fn(Size) -> Label,
   length_of: pure fn(Item) -> Int,
 ) -> List<Run<Label>> fails BadLength {
   var runs = List<Run<Label>>(), total = 0
@@ -26,7 +27,7 @@ pub fn runs_by_key<Item, Label: Equal + Owned>(
     // Cleaning may join all the runs into one, so the whole total has to fit.
     total = total.checked_add(length) else fail :total_too_large(index)
 
-    label = label_of(item)
+    label = label_at(index)
     if edit runs.last() is some(run) and run.label == label {
       run.end = index + 1
       run.length += length
@@ -36,4 +37,36 @@ pub fn runs_by_key<Item, Label: Equal + Owned>(
   }
 
   runs
+}
+
+// Gives each item the number of its group. See by_neighbors.
+pub fn number_groups<Item>(
+  items: [Item],
+  belong_together: pure fn(Item, Item) -> Bool,
+  look_past: Size,
+) -> List<Int> {
+  var numbers = List<Int>(), group_count = 0
+  var last_positions = List<Size>()  // The last item of each run, apart from the latest run.
+  for index, item in items {
+    if index > 0 and belong_together(items[index - 1], item) {
+      numbers.push(numbers[index - 1])
+      continue
+    }
+
+    // The item has just failed the test, so it mustn't get the same number by way of an older run.
+    resumed = last_positions.last_items(look_past).last_where(
+      last => numbers[last] != numbers[index - 1] and belong_together(items[last], item)
+    )
+
+    if resumed is some(last) {
+      numbers.push(numbers[last])
+    } else {
+      numbers.push(group_count)
+      group_count += 1
+    }
+
+    if index > 0 { last_positions.push(index - 1) }
+  }
+
+  numbers
 }

@@ -28,3 +28,44 @@ test "lengths may add up to the largest Int, and no more" {
   expect streaks.by_key([most - 1, 1], _ => true, length => length).runs[0].length == most
   expect streaks.by_key([most, 0, 1], length => length, length => length) fails :total_too_large(2)
 }
+
+fn is_close(a: Int, b: Int) -> Bool { (a - b).abs() <= 2 }
+
+fn numbers_of(readings: [Int], look_past: Size = 1) -> List<Int> {
+  streaks.by_neighbors(readings, is_close, _ => 1, look_past).runs.map(run => run.label)
+}
+
+test "the neighbor test gets each item after the one before it" {
+  days = [1, 2, 3, 7, 8, 7]
+  runs = streaks.by_neighbors(days, (previous, next) => next == previous + 1, _ => 1).runs
+  expect runs.map(run => (run.start, run.end)) == [(0, 3), (3, 5), (5, 6)]
+}
+
+test "a run that picks up where an earlier one left off gets its number" {
+  expect numbers_of([16, 18, 20, 95, 21]) == [0, 1, 0]
+  expect numbers_of([16, 18, 20, 95, 16]) == [0, 1, 2]
+}
+
+test "look_past says how many runs may come between" {
+  expect numbers_of([20, 95, 21], look_past: 0) == [0, 1, 2]
+  expect numbers_of([20, 95, 60, 21]) == [0, 1, 2, 3]
+  expect numbers_of([20, 95, 60, 21], look_past: 2) == [0, 1, 2, 0]
+}
+
+test "the nearest run that matches is the one that's picked up" {
+  expect numbers_of([20, 24, 95, 22], look_past: 2) == [0, 1, 2, 1]
+}
+
+test "neighbors that fail the test stay apart, though both match an older run" {
+  expect numbers_of([20, 95, 22, 18], look_past: 2) == [0, 1, 0, 2]
+}
+
+type Reading = Int where 0 <= it <= 12
+
+test "runs part exactly where the neighbor test fails" (readings: List<Reading>, look_past: Size) {
+  runs = streaks.by_neighbors(readings, (a, b) => is_close(a, b), _ => 1, look_past).runs
+  expect runs.flat_map(run => run.items(readings)) == readings
+  for index in 1..readings.size {
+    expect runs.any(run => run.start == index) != is_close(readings[index - 1], readings[index])
+  }
+}
