@@ -1,7 +1,9 @@
-// Groups adjacent items into runs.
+// Groups adjacent items into runs, and absorbs those too short to count.
 
 pub module
 
+import ./core/absorbing
+import ./core/chain { Chain }
 import ./core/grouping
 import ./core/run
 
@@ -42,3 +44,33 @@ pub fn by_neighbors<Item>(
   numbers = grouping.number_groups(items, belong_together, look_past)
   Timeline { runs: grouping.find_runs(items, index => numbers[index], length_of) }
 }
+
+pub data Cleaned<Label> { runs: List<Run<Label>> }
+
+// Folds each run that's shorter than minimum into a neighbor, shortest first.
+// - prefer(neighbor, scrap) gives a score. The higher neighbor takes the scrap, or the earlier
+//   one in a tie. Pass longer, earlier, later or a function of your own.
+// - may_take(neighbor, scrap) says whether a neighbor is allowed to. It sees the runs as they
+//   stand, so a scrap may already hold items that began with other labels.
+pub fn Timeline.clean(
+  self,
+  minimum: Length,
+  prefer: pure fn(Run<Label>, Run<Label>) -> Int = longer,
+  may_take: pure fn(Run<Label>, Run<Label>) -> Bool = any_neighbor,
+) -> Cleaned<Label> {
+  var chain = Chain.new(@runs)
+  absorbing.absorb_scraps(edit chain, minimum, prefer, may_take)
+  Cleaned { runs: chain.runs() }
+}
+
+// For prefer: a scrap goes to the longer of its neighbors.
+pub fn longer<Label>(neighbor: Run<Label>, _scrap: Run<Label>) -> Int { neighbor.length }
+
+// For prefer: a scrap goes to the run before it.
+pub fn earlier<Label>(neighbor: Run<Label>, _scrap: Run<Label>) -> Int { -neighbor.start }
+
+// For prefer: a scrap goes to the run after it.
+pub fn later<Label>(neighbor: Run<Label>, _scrap: Run<Label>) -> Int { neighbor.start }
+
+// For may_take: nothing is ruled out.
+pub fn any_neighbor<Label>(_neighbor: Run<Label>, _scrap: Run<Label>) -> Bool { true }
