@@ -5,13 +5,13 @@ pub module
 import ./core/absorbing
 import ./core/chain { Chain }
 import ./core/grouping
-import ./core/run
+import ./core/run as base
 
 // A length that isn't negative, in the caller's own unit.
-pub type Length = run.Length
+pub type Length = base.Length
 
 // A stretch of items with one label: { label, start, end, length, is_protected }.
-pub type Run<Label> = run.Run<Label>
+pub type Run<Label> = base.Run<Label>
 
 // Why the items couldn't be measured: negative(index) or total_too_large(index).
 pub type BadLength = grouping.BadLength
@@ -43,6 +43,14 @@ pub fn by_neighbors<Item>(
 ) -> Timeline<Int> fails BadLength {
   numbers = grouping.number_groups(items, belong_together, look_past)
   Timeline { runs: grouping.find_runs(items, index => numbers[index], length_of) }
+}
+
+// Returns this timeline with the runs that pass the test protected, as well as any that already
+// were. A protected run keeps its label however short it is, and can still take in its neighbors.
+pub fn Timeline.protecting(self, should_protect: pure fn(Run<Label>) -> Bool) -> Timeline<Label> {
+  Timeline {
+    runs: @runs.map(run => Run { ..run, is_protected: run.is_protected or should_protect(run) }),
+  }
 }
 
 pub data Cleaned<Label> { runs: List<Run<Label>> }
