@@ -1,9 +1,10 @@
-// Groups adjacent items into runs, and absorbs those too short to count.
+// Groups adjacent items into runs, bridges brief interruptions, and absorbs runs too short to
+// count.
 
 pub module
 
 import ./core/absorbing
-import ./core/chain { Chain }
+import ./core/bridging
 import ./core/grouping
 import ./core/run as base
 
@@ -55,18 +56,22 @@ pub fn Timeline.protecting(self, should_protect: pure fn(Run<Label>) -> Bool) ->
 
 pub data Cleaned<Label> { runs: List<Run<Label>> }
 
-// Folds each run that's shorter than minimum into a neighbor, shortest first.
+// Bridges the short breaks between runs with the same label, and then folds each run that's still
+// shorter than minimum into a neighbor. Both go shortest first.
+// - A break is bridged if it's shorter than bridge_under, which is the minimum unless you give it.
+//   Pass 0 to bridge nothing, or a minimum of 0 to absorb nothing.
 // - prefer(neighbor, scrap) gives a score. The higher neighbor takes the scrap, or the earlier
 //   one in a tie. Pass longer, earlier, later or a function of your own.
-// - may_take(neighbor, scrap) says whether a neighbor is allowed to. It sees the runs as they
-//   stand, so a scrap may already hold items that began with other labels.
+// - may_take(neighbor, scrap) says whether a neighbor is allowed to take a scrap, or a run in a
+//   break. It sees the runs as they stand, so either may hold items that began with other labels.
 pub fn Timeline.clean(
   self,
   minimum: Length,
+  bridge_under: Length? = none,
   prefer: pure fn(Run<Label>, Run<Label>) -> Int = longer,
   may_take: pure fn(Run<Label>, Run<Label>) -> Bool = any_neighbor,
 ) -> Cleaned<Label> {
-  var chain = Chain.new(@runs)
+  var chain = bridging.bridge_breaks(@runs, bridge_under else minimum, may_take)
   absorbing.absorb_scraps(edit chain, minimum, prefer, may_take)
   Cleaned { runs: chain.runs() }
 }
