@@ -6,6 +6,7 @@ pub module
 import ./core/absorbing
 import ./core/bridging
 import ./core/grouping
+import ./core/report
 import ./core/run as base
 
 // A length that isn't negative, in the caller's own unit.
@@ -54,7 +55,14 @@ pub fn Timeline.protecting(self, should_protect: pure fn(Run<Label>) -> Bool) ->
   }
 }
 
-pub data Cleaned<Label> { runs: List<Run<Label>> }
+// An item whose label changed: { index, from, to }.
+pub type Relabel<Label> = report.Relabel<Label>
+
+pub data Cleaned<Label> {
+  runs: List<Run<Label>>,
+  longest: List<Run<Label>>,        // The longest of those runs for each label, longest first.
+  relabeled: List<Relabel<Label>>,  // In the order of the items.
+}
 
 // Bridges the short breaks between runs with the same label, and then folds each run that's still
 // shorter than minimum into a neighbor. Both go shortest first.
@@ -73,7 +81,10 @@ pub fn Timeline.clean(
 ) -> Cleaned<Label> {
   var chain = bridging.bridge_breaks(@runs, bridge_under else minimum, may_take)
   absorbing.absorb_scraps(edit chain, minimum, prefer, may_take)
-  Cleaned { runs: chain.runs() }
+  runs = chain.runs()
+  longest = report.longest_streaks(runs)
+  relabeled = report.relabeled_items(@runs, runs)
+  Cleaned { runs, longest, relabeled }
 }
 
 // For prefer: a scrap goes to the longer of its neighbors.
