@@ -1,0 +1,140 @@
+// Compares the package with a slow, plain version. That one keeps a label for each item, and finds
+// all the runs again after every change.
+import random
+import streaks { Relabel, Run }
+
+type Label = Int where 0 <= it <= 3
+type Small = Int where 0 <= it <= 3
+type Limit = Int where 0 <= it <= 12
+
+data Item { label: Label, length: Small, is_protected: Bool }
+
+type Preference = longer | earlier | later | nearest_label
+type Permission = anyone | higher_label | longer_run | arbitrary
+
+data Rules { minimum: Limit, bridge_under: Limit?, preference: Preference, permission: Permission }
+
+fn Rules.score(self, neighbor: Run<Label>, scrap: Run<Label>) -> Int {
+  match @preference {
+    :longer => neighbor.length
+    :earlier => -neighbor.start
+    :later => neighbor.start
+    :nearest_label => -(neighbor.label - scrap.label).abs()
+  }
+}
+
+fn Rules.may_take(self, neighbor: Run<Label>, scrap: Run<Label>) -> Bool {
+  match @permission {
+    :anyone => true
+    :higher_label => neighbor.label > scrap.label
+    :longer_run => neighbor.length > scrap.length
+    :arbitrary => (neighbor.start + neighbor.end + scrap.length) % 3 != 0
+  }
+}
+
+fn plain_runs(items: [Item]) -> List<Run<Label>> {
+  var runs = List<Run<Label>>(), start: Size = 0
+  for chunk in items.chunks_by(item => item.label) {
+    length = chunk.sum(item => Int(item.length))
+    is_protected = chunk.any(item => item.is_protected)
+    runs.push(Run { label: chunk[0].label, start, end: start + chunk.size, length, is_protected })
+    start += chunk.size
+  }
+
+  runs
+}
+
+// A change that the rules allow: the items start..end get this label.
+data Move { start: Size, end: Size, length: Int, label: Label }
+
+fn allowed_bridges(runs: [Run<Label>], rules: Rules) -> List<Move> {
+  var moves = List<Move>()
+  for last, after in runs {
+    first = runs[..last].find_last_where(run => run.label == after.label) else continue
+    before = runs[first]
+    between = runs[first + 1..last]
+    length = between.sum(run => Int(run.length))
+    if length >= (rules.bridge_under else rules.minimum) { continue }
+    if between.any(run => run.is_protected) { continue }
+    if between.all(run => rules.may_take(before, run) or rules.may_take(after, run)) {
+      moves.push(Move { start: before.end, end: after.start, length, label: after.label })
+    }
+  }
+
+  moves
+}
+
+fn allowed_absorptions(runs: [Run<Label>], rules: Rules) -> List<Move> {
+  runs.filter_map(scrap => {
+    if scrap.length >= rules.minimum or scrap.is_protected { return none }
+    neighbors = runs.filter(run => run.end == scrap.start or run.start == scrap.end)
+    takers = neighbors.filter(run => rules.may_take(run, scrap))
+    taker = try takers.min_by(run => (-rules.score(run, scrap), run.start))
+    Move { start: scrap.start, end: scrap.end, length: scrap.length, label: taker.label }
+  })
+}
+
+fn make_moves(edit items: List<Item>, allowed: fn([Run<Label>]) -> List<Move>) {
+  while allowed(plain_runs(items)).min_by(move => (move.length, move.end)) is some(move) {
+    for index in move.start..move.end { items[index].label = move.label }
+  }
+}
+
+fn compare(items: [Item], rules: Rules) {
+  cleaned = streaks
+    .by_key(items, item => item.label, item => item.length)
+    .protecting(run => run.items(items).any(item => item.is_protected))
+    .clean(
+      rules.minimum,
+      bridge_under: rules.bridge_under,
+      prefer: (neighbor, scrap) => rules.score(neighbor, scrap),
+      may_take: (neighbor, scrap) => rules.may_take(neighbor, scrap),
+    )
+
+  var expected = copy items
+  make_moves(edit expected, runs => allowed_bridges(runs, rules))
+  make_moves(edit expected, runs => allowed_absorptions(runs, rules))
+  expect cleaned.runs == plain_runs(expected)
+
+  labels = List.filled_by(items.size, index => Relabel {
+    index,
+    from: items[index].label,
+    to: expected[index].label,
+  })
+
+  expect cleaned.relabeled == labels.filter(change => change.from != change.to)
+
+  ranked = plain_runs(expected).sorted_by(run => -run.length)
+  expect cleaned.longest
+    == ranked.filter(run => ranked.first_where(other => other.label == run.label) == run)
+
+  // Whatever the model says, no protected or long run may lose an item.
+  for run in plain_runs(items) {
+    if run.is_protected or run.length >= max(rules.minimum, rules.bridge_under else 0) {
+      expect not cleaned.relabeled.any(change => run.start <= change.index < run.end)
+    }
+  }
+}
+
+test "it agrees with the model on generated items" (items: List<Item>, rules: Rules) {
+  compare(items, rules)
+}
+
+// Generated lists are short and half protected, so they seldom set off one join after another.
+test "it agrees with the model on long, noisy lists" {
+  var rng = random.new(2027)
+  for _ in 0..1500 {
+    items = List.filled_by(rng.below(60), _ => Item {
+      label: rng.below(4),
+      length: rng.below(4),
+      is_protected: rng.below(20) == 0,
+    })
+
+    compare(items, Rules {
+      minimum: rng.below(13),
+      bridge_under: if rng.below(3) == 0 { none } else { rng.below(13) },
+      preference: Preference.all[rng.below(4)],
+      permission: Permission.all[rng.below(4)],
+    })
+  }
+}
