@@ -1,0 +1,10 @@
+import streaks
+
+// Work that grew with the square of the number of runs would run out of time here.
+test "a hundred thousand runs fold into one" {
+  label_count = each(2, 7, 100_000)
+  labels = List<Int>.filled_by(100_000, index => index % label_count)
+  cleaned = streaks.by_key(labels, label => label, _ => 1).clean(labels.size)
+  expect cleaned.runs.map(run => run.length) == [100_000]
+  expect cleaned.relabeled.size == labels.count(label => label != cleaned.runs[0].label)
+}
