@@ -7,7 +7,7 @@ import ./core/absorbing
 import ./core/bridging
 import ./core/grouping
 import ./core/report
-import ./core/run as base
+import ./core/run as base { covers, neighbors_differ }
 
 // A length that isn't negative, in the caller's own unit.
 pub type Length = base.Length
@@ -19,7 +19,12 @@ pub type Run<Label> = base.Run<Label>
 pub type BadLength = grouping.BadLength
 
 // The runs of a list of items, in order. It holds their positions, and not the items themselves.
-pub type Timeline<Label: Key + Copy + Owned> { pub readonly runs: List<Run<Label>> }
+pub type Timeline<Label: Key + Copy + Owned> {
+  pub readonly runs: List<Run<Label>>,
+  pub readonly item_count: Size,
+}
+  claim covers(@runs, @item_count)
+  claim neighbors_differ(@runs)
 
 // Groups adjacent items that have equal labels. To measure a run by its number of items, pass
 // `_ => 1` for length_of.
@@ -28,7 +33,15 @@ pub fn by_key<Item, Label: Key + Copy + Owned>(
   label_of: pure fn(Item) -> Label,
   length_of: pure fn(Item) -> Int,
 ) -> Timeline<Label> fails BadLength {
-  Timeline { runs: grouping.find_runs(items, index => label_of(items[index]), length_of) }
+  claim if succeeds { result.item_count == items.size }
+  claim if succeeds {
+    every run in result.runs {
+      every i in run.start..run.end { label_of(items[i]) == run.label }
+    }
+  }
+
+  runs = grouping.find_runs(items, index => label_of(items[index]), length_of)
+  Timeline { runs, item_count: items.size }
 }
 
 // Groups items that have no labels. A run goes on for as long as belong_together(previous, next)
@@ -43,15 +56,24 @@ pub fn by_neighbors<Item>(
   length_of: pure fn(Item) -> Int,
   look_past: Size = 1,
 ) -> Timeline<Int> fails BadLength {
+  claim if succeeds { result.item_count == items.size }
+
   numbers = grouping.number_groups(items, belong_together, look_past)
-  Timeline { runs: grouping.find_runs(items, index => numbers[index], length_of) }
+  runs = grouping.find_runs(items, index => numbers[index], length_of)
+  Timeline { runs, item_count: items.size }
 }
 
 // Returns this timeline with the runs that pass the test protected, as well as any that already
 // were. A protected run keeps its label however short it is, and can still take in its neighbors.
 pub fn Timeline.protecting(self, should_protect: pure fn(Run<Label>) -> Bool) -> Timeline<Label> {
+  claim result.item_count == @item_count and result.runs.size == @runs.size
+  claim every i, run in @runs {
+    result.runs[i] == if should_protect(run) { Run { ..run, is_protected: true } } else { run }
+  }
+
   Timeline {
     runs: @runs.map(run => Run { ..run, is_protected: run.is_protected or should_protect(run) }),
+    item_count: @item_count,
   }
 }
 

@@ -1,6 +1,6 @@
 // Finds the runs in a list of items.
 
-import ./run { Length, Run }
+import ./run { Length, Run, covers, neighbors_differ }
 
 // Each case holds the position of the item at fault.
 pub type BadLength = negative(Size) | total_too_large(Size)
@@ -20,8 +20,20 @@ pub fn find_runs<Item, Label: Equal + Owned>(
   label_at: pure fn(Size) -> Label,
   length_of: pure fn(Item) -> Int,
 ) -> List<Run<Label>> fails BadLength {
+  claim if succeeds { covers(result, items.size) and neighbors_differ(result) }
+  claim if succeeds {
+    every run in result {
+      every i in run.start..run.end { label_at(i) == run.label }
+    }
+  }
+
   var runs = List<Run<Label>>(), total = 0
   for index, item in items {
+    invariant covers(runs, index) and neighbors_differ(runs)
+    invariant every run in runs {
+      every i in run.start..run.end { label_at(i) == run.label }
+    }
+
     length = Length.of(length_of(item)) else fail :negative(index)
 
     // Cleaning may join all the runs into one, so the whole total has to fit.

@@ -16,3 +16,16 @@ pub fn Run.items<Label, Item>(self, all: [Item]) -> [Item] {
 
   all[@start..@end]
 }
+
+// The runs cover the positions 0..item_count in order, with no gap, no overlap and no empty run.
+pub spec fn covers<Label>(runs: [Run<Label>], item_count: Int) -> Bool {
+  if runs.size == 0 { return item_count == 0 }
+  runs[0].start == 0
+    and runs[runs.size - 1].end == item_count
+    and (every run in runs { run.start < run.end <= item_count })
+    and every i in 1..runs.size { runs[i - 1].end == runs[i].start }
+}
+
+pub spec fn neighbors_differ<Label: Equal>(runs: [Run<Label>]) -> Bool {
+  every i in 1..runs.size { runs[i - 1].label != runs[i].label }
+}
