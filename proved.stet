@@ -3,7 +3,7 @@
 // A function that takes a closure is proved for the closures that it's given. Those here read their
 // answers from data that could be anything, so they stand for any that a caller could write.
 import ./core/run as base { covers }
-import ./streaks { Run, Timeline }
+import ./streaks { Cleaned, Length, Run, Timeline }
 
 pub data Item { label: Int, length: Int }
 
@@ -17,6 +17,23 @@ pub fn by_any_test(items: [Item], together: [(Item, Item)], look_past: Size) -> 
 
 pub fn protecting_any(timeline: Timeline<Int>, chosen: [Run<Int>]) -> Timeline<Int> {
   timeline.protecting(run => chosen.has(run))
+}
+
+pub type Pair = (Run<Int>, Run<Int>)
+
+pub fn clean_by_any_rules(
+  timeline: Timeline<Int>,
+  minimum: Length,
+  bridge_under: Length?,
+  scores: Map<Pair, Int>,
+  allowed: Set<Pair>,
+) -> Cleaned<Int> {
+  timeline.clean(
+    minimum,
+    bridge_under,
+    prefer: (neighbor, scrap) => scores.get((neighbor, scrap)) else 0,
+    may_take: (neighbor, scrap) => allowed.has((neighbor, scrap)),
+  )
 }
 
 // Joining runs that cover the items gives back exactly those items.

@@ -7,7 +7,7 @@ import ./core/absorbing
 import ./core/bridging
 import ./core/grouping
 import ./core/report
-import ./core/run as base { covers, neighbors_differ }
+import ./core/run as base { covers, keeps_protected, neighbors_differ }
 
 // A length that isn't negative, in the caller's own unit.
 pub type Length = base.Length
@@ -101,6 +101,10 @@ pub fn Timeline.clean(
   prefer: pure fn(Run<Label>, Run<Label>) -> Int = longer,
   may_take: pure fn(Run<Label>, Run<Label>) -> Bool = any_neighbor,
 ) -> Cleaned<Label> {
+  claim covers(result.runs, @item_count)
+  claim neighbors_differ(result.runs)
+  claim keeps_protected(@runs, result.runs)
+
   var chain = bridging.bridge_breaks(@runs, bridge_under else minimum, may_take)
   absorbing.absorb_scraps(edit chain, minimum, prefer, may_take)
   runs = chain.runs()

@@ -13,6 +13,8 @@ pub fn absorb_scraps<Label: Equal + Copy + Owned>(
   prefer: pure fn(Run<Label>, Run<Label>) -> Int,
   may_take: pure fn(Run<Label>, Run<Label>) -> Bool,
 ) {
+  claim chain.found == old chain.found
+
   var queue = Heap<Scrap>()
   for at in 0..chain.slots.size { enqueue(edit queue, chain, at, minimum) }
 
@@ -64,6 +66,12 @@ fn choose_taker<Label: Equal + Copy + Owned>(
 // Gives a scrap its taker's label, which joins it to each neighbor that has that label. Returns
 // the slot of the joined run.
 fn absorb<Label: Equal + Copy + Owned>(edit chain: Chain<Label>, at: Size, taker: Size) -> Size {
+  proved require at < chain.slots.size and chain.slots[at].is_live
+  proved require not chain.slots[at].run.is_protected
+  proved require chain.before(at) == taker or chain.after(at) == taker
+  claim chain.found == old chain.found
+  claim result < chain.slots.size and chain.slots[result].is_live
+
   label = chain.slots[taker].run.label
   var first = at, last = at
   if chain.before(at) is some(earlier) and chain.slots[earlier].run.label == label {

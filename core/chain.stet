@@ -3,7 +3,7 @@
 // Each run that was found has a slot. When runs are joined, the first one's slot holds the result,
 // and the others are retired. So slots are always in the order of their runs.
 
-import ./run { Run }
+import ./run { Run, covers, keeps_protected, neighbors_differ }
 
 pub data Slot<Label> {
   run: Run<Label>,
@@ -12,12 +12,22 @@ pub data Slot<Label> {
   is_live: Bool = true,
 }
 
-pub type Chain<Label: Equal + Copy + Owned> { pub readonly slots: List<Slot<Label>> }
+pub type Chain<Label: Equal + Copy + Owned> {
+  pub readonly slots: List<Slot<Label>>,
+  pub readonly found: ProofOnly<List<Run<Label>>>,
+}
+  claim @slots.size == @found.size and (@slots.size == 0 or @slots[0].is_live)
+  claim links_forward(@slots) and links_back(@slots) and skips_only_retired(@slots)
+  claim holds_parts(@slots, @found) and protects_parts(@slots, @found)
 
 pub fn Chain.new(runs: [Run<Label>]) -> Chain<Label> {
+  proved require neighbors_differ(runs)
+  claim result.found == runs
+  claim every at in 0..runs.size { result.slots[at].run == runs[at] }
+
   slots =
     List.filled_by(runs.size, at => Slot { run: runs[at], previous: Size.of(at - 1), next: at + 1 })
-  Chain { slots }
+  Chain { slots, found: proof_only(runs) }
 }
 
 pub fn Chain.before(self, at: Size) -> Size? { @slots[at].previous }
@@ -29,9 +39,35 @@ pub fn Chain.after(self, at: Size) -> Size? {
 
 // Makes one run of those in the live slots first..=last, with the label of the one in slot taker.
 pub fn Chain.join(edit self, first: Size, last: Size, taker: Size) {
+  proved require first <= taker <= last < @slots.size
+  proved require @slots[first].is_live and @slots[last].is_live
+  proved require @can_join(first, last, @slots[taker].run.label)
+  claim @found == old @found
+  claim @slots[first].run.label == (old @slots)[taker].run.label
+  claim every k in 0..@slots.size {
+    @slots[k].is_live == ((old @slots)[k].is_live and not (first < k <= last))
+  }
+
+  claim every k in 0..@slots.size {
+    k == first or (@slots[k].run == (old @slots)[k].run and @slots[k].next == (old @slots)[k].next)
+  }
+
+  spec before = @slots
   var joined = Run { ..@slots[first].run, label: @slots[taker].run.label }
   var at = @slots[first].next
   while at <= last {
+    invariant @slots.size == before.size and first < at <= before[last].next
+    invariant at == before.size or before[at].is_live
+    invariant every k in 0..before.size {
+      @slots[k] == Slot { ..before[k], is_live: before[k].is_live and not (first < k < at) }
+    }
+
+    invariant joined.label == before[taker].run.label
+    invariant joined.start == @found[first].start and joined.end == @found[at - 1].end
+    invariant every k in first..at {
+      if @found[k].is_protected { joined.is_protected and joined.label == @found[k].label }
+    }
+
     edit slot = @slots[at]
     joined.end = slot.run.end
     joined.length += slot.run.length
@@ -46,11 +82,102 @@ pub fn Chain.join(edit self, first: Size, last: Size, taker: Size) {
 }
 
 pub fn Chain.runs(self) -> List<Run<Label>> {
+  spec item_count = @found.last()?.end else 0
+  proved require covers(@found, item_count)
+  claim covers(result, item_count) and neighbors_differ(result)
+  claim keeps_protected(@found, result)
+
+  proof covering_runs_are_in_order(@found, item_count)
   var runs = List<Run<Label>>(), at: Size = 0
   while at < @slots.size {
+    invariant at <= @slots.size and (at == @slots.size or @slots[at].is_live)
+    invariant covers(runs, if at == 0 { 0 } else { @found[at - 1].end }) and neighbors_differ(runs)
+    invariant keeps_protected(@found, runs)
+    invariant if at < @slots.size and runs.size > 0 {
+      @slots[at].previous is some(previous) and runs[runs.size - 1] == @slots[previous].run
+    }
+
     runs.push(@slots[at].run)
     at = @slots[at].next
   }
 
   runs
+}
+
+// Giving this label to the runs in first..=last would relabel no protected run, and wouldn't put
+// it beside a run that has the same one.
+pub spec fn Chain.can_join(self, first: Size, last: Size, label: Label) -> Bool {
+  every k in 0..@slots.size {
+    slot = @slots[k]
+    if not slot.is_live {
+      true
+    } else if first <= k <= last {
+      not slot.run.is_protected or slot.run.label == label
+    } else if slot.next == first or slot.previous == last {
+      slot.run.label != label
+    } else {
+      true
+    }
+  }
+}
+
+// Each live slot links to a later one, which links back to it and has another label.
+spec fn links_forward<Label: Equal>(slots: [Slot<Label>]) -> Bool {
+  every at, slot in slots {
+    if slot.is_live {
+      at < slot.next <= slots.size
+        and if slot.next < slots.size {
+          next = slots[slot.next]
+          next.is_live and next.previous == at and next.run.label != slot.run.label
+        }
+    }
+  }
+}
+
+spec fn links_back<Label>(slots: [Slot<Label>]) -> Bool {
+  every at, slot in slots {
+    if slot.is_live {
+      if slot.previous is some(previous) {
+        previous < at and slots[previous].is_live and slots[previous].next == at
+      } else {
+        at == 0
+      }
+    }
+  }
+}
+
+spec fn skips_only_retired<Label>(slots: [Slot<Label>]) -> Bool {
+  every at, slot in slots {
+    every k in 0..slots.size {
+      if slot.is_live and at < k < slot.next { not slots[k].is_live }
+    }
+  }
+}
+
+// A live slot's run is made of the found runs from its own slot up to the next live one.
+spec fn holds_parts<Label>(slots: [Slot<Label>], found: [Run<Label>]) -> Bool {
+  every at, slot in slots {
+    if slot.is_live {
+      at < slot.next <= found.size
+        and slot.run.start == found[at].start
+        and slot.run.end == found[slot.next - 1].end
+    }
+  }
+}
+
+spec fn protects_parts<Label: Equal>(slots: [Slot<Label>], found: [Run<Label>]) -> Bool {
+  every at, slot in slots {
+    every k, part in found {
+      if slot.is_live and at <= k < slot.next and part.is_protected {
+        slot.run.is_protected and slot.run.label == part.label
+      }
+    }
+  }
+}
+
+proof fn covering_runs_are_in_order<Label>(runs: [Run<Label>], item_count: Int) {
+  require covers(runs, item_count)
+  claim every j in 0..runs.size {
+    every i in 0..j { runs[i].end <= runs[j].start }
+  }
 }

@@ -29,3 +29,14 @@ pub spec fn covers<Label>(runs: [Run<Label>], item_count: Int) -> Bool {
 pub spec fn neighbors_differ<Label: Equal>(runs: [Run<Label>]) -> Bool {
   every i in 1..runs.size { runs[i - 1].label != runs[i].label }
 }
+
+// No item of a protected run in found has another label in cleaned, or has lost its protection.
+pub spec fn keeps_protected<Label: Equal>(found: [Run<Label>], cleaned: [Run<Label>]) -> Bool {
+  every run in cleaned {
+    every part in found {
+      if part.is_protected and part.start < run.end and run.start < part.end {
+        run.label == part.label and run.is_protected
+      }
+    }
+  }
+}
