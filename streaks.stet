@@ -7,7 +7,7 @@ import ./core/absorbing
 import ./core/bridging
 import ./core/grouping
 import ./core/report
-import ./core/run as base { covers, keeps_protected, neighbors_differ }
+import ./core/run as base { covers, is_fully_absorbed, keeps_protected, neighbors_differ }
 
 // A length that isn't negative, in the caller's own unit.
 pub type Length = base.Length
@@ -103,6 +103,7 @@ pub fn Timeline.clean(
 ) -> Cleaned<Label> {
   claim covers(result.runs, @item_count)
   claim neighbors_differ(result.runs)
+  claim is_fully_absorbed(result.runs, minimum, may_take)
   claim keeps_protected(@runs, result.runs)
 
   var chain = bridging.bridge_breaks(@runs, bridge_under else minimum, may_take)

@@ -14,19 +14,38 @@ pub fn absorb_scraps<Label: Equal + Copy + Owned>(
   may_take: pure fn(Run<Label>, Run<Label>) -> Bool,
 ) {
   claim chain.found == old chain.found
+  claim every at in 0..chain.slots.size { not can_absorb(chain, at, minimum, may_take) }
 
   var queue = Heap<Scrap>()
-  for at in 0..chain.slots.size { enqueue(edit queue, chain, at, minimum) }
+  for at in 0..chain.slots.size {
+    invariant every k in 0..at {
+      if can_absorb(chain, k, minimum, may_take) { is_queued(queue, chain, k) }
+    }
+
+    enqueue(edit queue, chain, at, minimum)
+  }
 
   while queue.pop((a, b) => a < b) is some(scrap) {
+    invariant chain.found == old chain.found
+    invariant every k in 0..chain.slots.size {
+      if can_absorb(chain, k, minimum, may_take) { is_queued(queue, chain, k) }
+    }
+
     if scrap_at(chain, scrap.at, minimum) != scrap { continue }
+    prove every k in 0..chain.slots.size {
+      if k != scrap.at and can_absorb(chain, k, minimum, may_take) { is_queued(queue, chain, k) }
+    }
+
     taker = choose_taker(chain, scrap.at, prefer, may_take) else continue
     joined = absorb(edit chain, scrap.at, taker)
+    prove every k in 0..chain.slots.size {
+      if is_apart(chain, k, joined) and can_absorb(chain, k, minimum, may_take) {
+        is_queued(queue, chain, k)
+      }
+    }
 
     // The joined run may still be a scrap, and may now be allowed to take one that's beside it.
-    enqueue(edit queue, chain, joined, minimum)
-    if chain.before(joined) is some(at) { enqueue(edit queue, chain, at, minimum) }
-    if chain.after(joined) is some(at) { enqueue(edit queue, chain, at, minimum) }
+    enqueue_around(edit queue, chain, joined, minimum)
   }
 }
 
@@ -42,7 +61,26 @@ fn enqueue<Label: Equal + Copy + Owned>(
   at: Size,
   minimum: Length,
 ) {
+  claim every scrap in (old queue).items() { queue.items().has(scrap) }
+  claim if scrap_at(chain, at, minimum) is not none { is_queued(queue, chain, at) }
+
   if scrap_at(chain, at, minimum) is some(scrap) { queue.push(scrap, (a, b) => a < b) }
+}
+
+fn enqueue_around<Label: Equal + Copy + Owned>(
+  edit queue: Heap<Scrap>,
+  chain: Chain<Label>,
+  at: Size,
+  minimum: Length,
+) {
+  claim every scrap in (old queue).items() { queue.items().has(scrap) }
+  claim every k in 0..chain.slots.size {
+    is_apart(chain, k, at) or scrap_at(chain, k, minimum) is none or is_queued(queue, chain, k)
+  }
+
+  enqueue(edit queue, chain, at, minimum)
+  if chain.before(at) is some(earlier) { enqueue(edit queue, chain, earlier, minimum) }
+  if chain.after(at) is some(later) { enqueue(edit queue, chain, later, minimum) }
 }
 
 fn choose_taker<Label: Equal + Copy + Owned>(
@@ -51,6 +89,9 @@ fn choose_taker<Label: Equal + Copy + Owned>(
   prefer: pure fn(Run<Label>, Run<Label>) -> Int,
   may_take: pure fn(Run<Label>, Run<Label>) -> Bool,
 ) -> Size? {
+  claim (result is not none) == has_taker(chain, at, may_take)
+  claim if result is some(taker) { chain.before(at) == taker or chain.after(at) == taker }
+
   slots = chain.slots[..]
   scrap = slots[at].run
   var best: Size? = none
@@ -71,6 +112,15 @@ fn absorb<Label: Equal + Copy + Owned>(edit chain: Chain<Label>, at: Size, taker
   proved require chain.before(at) == taker or chain.after(at) == taker
   claim chain.found == old chain.found
   claim result < chain.slots.size and chain.slots[result].is_live
+  claim every k in 0..chain.slots.size {
+    k == result or chain.slots[k].run == (old chain).slots[k].run
+  }
+
+  claim every k in 0..chain.slots.size {
+    if chain.slots[k].is_live and is_apart(chain, k, result) {
+      k != at and chain.slots[k] == (old chain).slots[k]
+    }
+  }
 
   label = chain.slots[taker].run.label
   var first = at, last = at
@@ -81,4 +131,38 @@ fn absorb<Label: Equal + Copy + Owned>(edit chain: Chain<Label>, at: Size, taker
   if chain.after(at) is some(later) and chain.slots[later].run.label == label { last = later }
   chain.join(first, last, taker)
   first
+}
+
+// The slot holds a scrap that one of its neighbors may take.
+spec fn can_absorb<Label: Equal + Copy + Owned>(
+  chain: Chain<Label>,
+  at: Size,
+  minimum: Length,
+  may_take: pure fn(Run<Label>, Run<Label>) -> Bool,
+) -> Bool {
+  slot = chain.slots[at]
+  if not slot.is_live or slot.run.is_protected or slot.run.length >= minimum { return false }
+  has_taker(chain, at, may_take)
+}
+
+spec fn has_taker<Label: Equal + Copy + Owned>(
+  chain: Chain<Label>,
+  at: Size,
+  may_take: pure fn(Run<Label>, Run<Label>) -> Bool,
+) -> Bool {
+  slot = chain.slots[at]
+  (slot.previous is some(previous) and may_take(chain.slots[previous].run, slot.run))
+    or (slot.next < chain.slots.size and may_take(chain.slots[slot.next].run, slot.run))
+}
+
+spec fn is_queued<Label: Equal + Copy + Owned>(
+  queue: Heap<Scrap>,
+  chain: Chain<Label>,
+  at: Size,
+) -> Bool {
+  queue.items().has(Scrap { length: chain.slots[at].run.length, at })
+}
+
+spec fn is_apart<Label: Equal + Copy + Owned>(chain: Chain<Label>, at: Size, other: Size) -> Bool {
+  at != other and chain.slots[other].previous != at and chain.slots[other].next != at
 }

@@ -86,6 +86,7 @@ pub fn Chain.runs(self) -> List<Run<Label>> {
   proved require covers(@found, item_count)
   claim covers(result, item_count) and neighbors_differ(result)
   claim keeps_protected(@found, result)
+  claim every i in 1..result.size { @has_neighbors(result[i - 1], result[i]) }
 
   proof covering_runs_are_in_order(@found, item_count)
   var runs = List<Run<Label>>(), at: Size = 0
@@ -93,6 +94,7 @@ pub fn Chain.runs(self) -> List<Run<Label>> {
     invariant at <= @slots.size and (at == @slots.size or @slots[at].is_live)
     invariant covers(runs, if at == 0 { 0 } else { @found[at - 1].end }) and neighbors_differ(runs)
     invariant keeps_protected(@found, runs)
+    invariant every i in 1..runs.size { @has_neighbors(runs[i - 1], runs[i]) }
     invariant if at < @slots.size and runs.size > 0 {
       @slots[at].previous is some(previous) and runs[runs.size - 1] == @slots[previous].run
     }
@@ -102,6 +104,15 @@ pub fn Chain.runs(self) -> List<Run<Label>> {
   }
 
   runs
+}
+
+pub spec fn Chain.has_neighbors(self, earlier: Run<Label>, later: Run<Label>) -> Bool {
+  any slot in @slots {
+    slot.is_live
+      and slot.run == earlier
+      and slot.next < @slots.size
+      and @slots[slot.next].run == later
+  }
 }
 
 // Giving this label to the runs in first..=last would relabel no protected run, and wouldn't put

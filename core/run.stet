@@ -40,3 +40,17 @@ pub spec fn keeps_protected<Label: Equal>(found: [Run<Label>], cleaned: [Run<Lab
     }
   }
 }
+
+// Each run that's under the minimum is protected, or has no neighbor that may take it.
+pub spec fn is_fully_absorbed<Label>(
+  runs: [Run<Label>],
+  minimum: Int,
+  may_take: pure fn(Run<Label>, Run<Label>) -> Bool,
+) -> Bool {
+  every i, run in runs {
+    if run.length < minimum and not run.is_protected {
+      (i == 0 or not may_take(runs[i - 1], run))
+        and (i == runs.size - 1 or not may_take(runs[i + 1], run))
+    }
+  }
+}
