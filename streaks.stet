@@ -105,12 +105,14 @@ pub fn Timeline.clean(
   claim neighbors_differ(result.runs)
   claim is_fully_absorbed(result.runs, minimum, may_take)
   claim keeps_protected(@runs, result.runs)
+  claim report.lists_changes(result.relabeled, @runs, result.runs, @item_count)
+  claim report.are_longest(result.longest, result.runs)
 
   var chain = bridging.bridge_breaks(@runs, bridge_under else minimum, may_take)
   absorbing.absorb_scraps(edit chain, minimum, prefer, may_take)
   runs = chain.runs()
   longest = report.longest_streaks(runs)
-  relabeled = report.relabeled_items(@runs, runs)
+  relabeled = report.relabeled_items(@runs, runs, @item_count)
   Cleaned { runs, longest, relabeled }
 }
 

@@ -1,17 +1,27 @@
 // Works out what the caller is told about the cleaned runs.
 
-import ./run { Run }
+import ./run { Run, covers }
 
 pub data Relabel<Label> { index: Size, from: Label, to: Label }
 
-// Lists each item whose label in cleaned isn't its label in found. Both cover the same items.
+// Lists each item whose label in cleaned isn't its label in found.
 pub fn relabeled_items<Label: Equal + Copy + Owned>(
   found: [Run<Label>],
   cleaned: [Run<Label>],
+  item_count: Size,
 ) -> List<Relabel<Label>> {
+  proved require covers(found, item_count) and covers(cleaned, item_count)
+  claim lists_changes(result, found, cleaned, item_count)
+
   var changes = List<Relabel<Label>>(), found_at: Size = 0, cleaned_at: Size = 0
-  item_count = found.last()?.end else 0
   for index in 0..item_count {
+    invariant item_count == 0
+      or (found_at < found.size and found[found_at].start <= index <= found[found_at].end)
+    invariant item_count == 0
+      or (cleaned_at < cleaned.size
+        and cleaned[cleaned_at].start <= index <= cleaned[cleaned_at].end)
+    invariant lists_changes(changes, found, cleaned, index)
+
     if found[found_at].end == index { found_at += 1 }
     if cleaned[cleaned_at].end == index { cleaned_at += 1 }
     from = found[found_at].label
@@ -24,11 +34,53 @@ pub fn relabeled_items<Label: Equal + Copy + Owned>(
 
 // Returns the longest run of each label, longest first. The earlier run wins a tie.
 pub fn longest_streaks<Label: Key + Copy + Owned>(runs: [Run<Label>]) -> List<Run<Label>> {
+  claim are_longest(result, runs)
+
   var longest = Map<Label, Run<Label>>()
-  for run in runs {
+  for at, run in runs {
+    invariant every label, best in longest { best.label == label and runs.has(best) }
+    invariant every seen in runs[..at] {
+      longest.get(seen.label) is some(best) and best.length >= seen.length
+    }
+
     if longest.get(run.label) is some(best) and best.length >= run.length { continue }
     longest[run.label] = run
   }
 
   longest.values().sorted_by(run => (-run.length, run.start))
+}
+
+// The changes are those of the items 0..item_count: all of them, no others, in order and once each.
+pub spec fn lists_changes<Label: Equal>(
+  changes: [Relabel<Label>],
+  found: [Run<Label>],
+  cleaned: [Run<Label>],
+  item_count: Int,
+) -> Bool {
+  are_in_order = every i in 1..changes.size { changes[i - 1].index < changes[i].index }
+  are_real = every change in changes {
+    change.index < item_count
+      and change.from != change.to
+      and has_label(found, change.index, change.from)
+      and has_label(cleaned, change.index, change.to)
+  }
+
+  are_complete = every index in 0..item_count {
+    (any change in changes { change.index == index }) or any run in found {
+      run.start <= index < run.end and has_label(cleaned, index, run.label)
+    }
+  }
+
+  are_in_order and are_real and are_complete
+}
+
+spec fn has_label<Label: Equal>(runs: [Run<Label>], index: Int, label: Label) -> Bool {
+  any run in runs { run.start <= index < run.end and run.label == label }
+}
+
+// Each streak is one of the runs, and each run's label has a streak that's at least as long.
+pub spec fn are_longest<Label: Equal>(longest: [Run<Label>], runs: [Run<Label>]) -> Bool {
+  (every streak in longest { runs.has(streak) }) and every run in runs {
+    any streak in longest { streak.label == run.label and streak.length >= run.length }
+  }
 }
