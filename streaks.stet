@@ -33,6 +33,7 @@ pub fn by_key<Item, Label: Key + Copy + Owned>(
   label_of: pure fn(Item) -> Label,
   length_of: pure fn(Item) -> Int,
 ) -> Timeline<Label> fails BadLength {
+  claim fails == (items.any(item => length_of(item) < 0) or items.sum(length_of) > Int.max_value())
   claim if succeeds { result.item_count == items.size }
   claim if succeeds {
     every run in result.runs {
@@ -56,6 +57,7 @@ pub fn by_neighbors<Item>(
   length_of: pure fn(Item) -> Int,
   look_past: Size = 1,
 ) -> Timeline<Int> fails BadLength {
+  claim fails == (items.any(item => length_of(item) < 0) or items.sum(length_of) > Int.max_value())
   claim if succeeds { result.item_count == items.size }
 
   numbers = grouping.number_groups(items, belong_together, look_past)
@@ -101,6 +103,7 @@ pub fn Timeline.clean(
   prefer: pure fn(Run<Label>, Run<Label>) -> Int = longer,
   may_take: pure fn(Run<Label>, Run<Label>) -> Bool = any_neighbor,
 ) -> Cleaned<Label> {
+  claim terminates
   claim covers(result.runs, @item_count)
   claim neighbors_differ(result.runs)
   claim is_fully_absorbed(result.runs, minimum, may_take)

@@ -26,6 +26,7 @@ pub fn absorb_scraps<Label: Equal + Copy + Owned>(
   }
 
   while queue.pop((a, b) => a < b) is some(scrap) {
+    decreases (chain.run_count(), queue.size)
     invariant chain.found == old chain.found
     invariant every k in 0..chain.slots.size {
       if can_absorb(chain, k, minimum, may_take) { is_queued(queue, chain, k) }
@@ -111,6 +112,7 @@ fn absorb<Label: Equal + Copy + Owned>(edit chain: Chain<Label>, at: Size, taker
   proved require not chain.slots[at].run.is_protected
   proved require chain.before(at) == taker or chain.after(at) == taker
   claim chain.found == old chain.found
+  claim chain.run_count() < (old chain).run_count()
   claim result < chain.slots.size and chain.slots[result].is_live
   claim every k in 0..chain.slots.size {
     k == result or chain.slots[k].run == (old chain).slots[k].run

@@ -36,6 +36,7 @@ pub fn bridge_breaks<Label: Key + Copy + Owned>(
   }
 
   while breaks.queue.pop((a, b) => a < b) is some(Break { first, last, .. }) {
+    decreases (chain.run_count(), breaks.queue.size)
     invariant chain.found == runs and breaks.pairs_matching(runs)
     invariant every at in 0..runs.size { chain.slots[at].run.label == runs[at].label }
 
@@ -117,10 +118,12 @@ fn Breaks.forget_between<Label: Equal + Copy + Owned>(
   first: Size,
   last: Size,
 ) {
+  proved require first < last < chain.slots.size and chain.slots[first].is_live
   claim if (old self).pairs_matching(chain.found) { @pairs_matching(chain.found) }
 
   var at = chain.slots[first].next
   while at < last {
+    invariant at <= chain.slots.size and (at == chain.slots.size or chain.slots[at].is_live)
     invariant if (old self).pairs_matching(chain.found) { @pairs_matching(chain.found) }
 
     earlier = @matches[at].earlier

@@ -43,6 +43,7 @@ pub fn Chain.join(edit self, first: Size, last: Size, taker: Size) {
   proved require @slots[first].is_live and @slots[last].is_live
   proved require @can_join(first, last, @slots[taker].run.label)
   claim @found == old @found
+  claim if first < last { @run_count() < (old self).run_count() }
   claim @slots[first].run.label == (old @slots)[taker].run.label
   claim every k in 0..@slots.size {
     @slots[k].is_live == ((old @slots)[k].is_live and not (first < k <= last))
@@ -62,6 +63,7 @@ pub fn Chain.join(edit self, first: Size, last: Size, taker: Size) {
       @slots[k] == Slot { ..before[k], is_live: before[k].is_live and not (first < k < at) }
     }
 
+    invariant live_count(@slots) <= live_count(before) - if at > before[first].next { 1 } else { 0 }
     invariant joined.label == before[taker].run.label
     invariant joined.start == @found[first].start and joined.end == @found[at - 1].end
     invariant every k in first..at {
@@ -105,6 +107,10 @@ pub fn Chain.runs(self) -> List<Run<Label>> {
 
   runs
 }
+
+pub spec fn Chain.run_count(self) -> Int { live_count(@slots) }
+
+spec fn live_count<Label>(slots: [Slot<Label>]) -> Int { slots.count(slot => slot.is_live) }
 
 pub spec fn Chain.has_neighbors(self, earlier: Run<Label>, later: Run<Label>) -> Bool {
   any slot in @slots {

@@ -20,6 +20,7 @@ pub fn find_runs<Item, Label: Equal + Owned>(
   label_at: pure fn(Size) -> Label,
   length_of: pure fn(Item) -> Int,
 ) -> List<Run<Label>> fails BadLength {
+  claim fails == (items.any(item => length_of(item) < 0) or items.sum(length_of) > Int.max_value())
   claim if succeeds { covers(result, items.size) and neighbors_differ(result) }
   claim if succeeds {
     every run in result {
@@ -27,9 +28,15 @@ pub fn find_runs<Item, Label: Equal + Owned>(
     }
   }
 
+  claim if succeeds {
+    every run in result { run.length == items[run.start..run.end].sum(length_of) }
+  }
+
   var runs = List<Run<Label>>(), total = 0
   for index, item in items {
     invariant covers(runs, index) and neighbors_differ(runs)
+    invariant total == items[..index].sum(length_of) and total >= 0
+    invariant every run in runs { run.length == items[run.start..run.end].sum(length_of) }
     invariant every run in runs {
       every i in run.start..run.end { label_at(i) == run.label }
     }
