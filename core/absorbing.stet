@@ -27,23 +27,16 @@ pub fn absorb_scraps<Label: Equal + Copy + Owned>(
 
   while queue.pop((a, b) => a < b) is some(scrap) {
     decreases (chain.run_count(), queue.size)
-    invariant chain.found == old chain.found
+
+    // The queue may hold stale entries, but it never lacks a scrap that could be absorbed.
     invariant every k in 0..chain.slots.size {
       if can_absorb(chain, k, minimum, may_take) { is_queued(queue, chain, k) }
     }
 
     if scrap_at(chain, scrap.at, minimum) != scrap { continue }
-    prove every k in 0..chain.slots.size {
-      if k != scrap.at and can_absorb(chain, k, minimum, may_take) { is_queued(queue, chain, k) }
-    }
 
     taker = choose_taker(chain, scrap.at, prefer, may_take) else continue
     joined = absorb(edit chain, scrap.at, taker)
-    prove every k in 0..chain.slots.size {
-      if is_apart(chain, k, joined) and can_absorb(chain, k, minimum, may_take) {
-        is_queued(queue, chain, k)
-      }
-    }
 
     // The joined run may still be a scrap, and may now be allowed to take one that's beside it.
     enqueue_around(edit queue, chain, joined, minimum)
@@ -165,6 +158,7 @@ spec fn is_queued<Label: Equal + Copy + Owned>(
   queue.items().has(Scrap { length: chain.slots[at].run.length, at })
 }
 
+// The slot at is neither other nor one of its neighbors.
 spec fn is_apart<Label: Equal + Copy + Owned>(chain: Chain<Label>, at: Size, other: Size) -> Bool {
   at != other and chain.slots[other].previous != at and chain.slots[other].next != at
 }

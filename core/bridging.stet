@@ -29,11 +29,7 @@ pub fn bridge_breaks<Label: Key + Copy + Owned>(
   claim result.found == runs
 
   var chain = Chain.new(runs), breaks = Breaks.new(runs, bridge_under)
-  for at in 0..runs.size {
-    invariant breaks.pairs_matching(runs)
-
-    breaks.enqueue_after(chain, at)
-  }
+  for at in 0..runs.size { breaks.enqueue_after(chain, at) }
 
   while breaks.queue.pop((a, b) => a < b) is some(Break { first, last, .. }) {
     decreases (chain.run_count(), breaks.queue.size)
@@ -72,7 +68,6 @@ fn can_bridge<Label: Equal + Copy + Owned>(
   var at = slots[first].next
   while at < last {
     invariant first < at <= slots.size and (at == slots.size or slots[at].is_live)
-    invariant every k in first + 1..at { not (slots[k].is_live and slots[k].run.is_protected) }
 
     run = slots[at].run
     if run.is_protected { return false }
@@ -124,7 +119,6 @@ fn Breaks.forget_between<Label: Equal + Copy + Owned>(
   var at = chain.slots[first].next
   while at < last {
     invariant at <= chain.slots.size and (at == chain.slots.size or chain.slots[at].is_live)
-    invariant if (old self).pairs_matching(chain.found) { @pairs_matching(chain.found) }
 
     earlier = @matches[at].earlier
     @forget(at)

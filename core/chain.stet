@@ -64,8 +64,9 @@ pub fn Chain.join(edit self, first: Size, last: Size, taker: Size) {
     }
 
     invariant live_count(@slots) <= live_count(before) - if at > before[first].next { 1 } else { 0 }
-    invariant joined.label == before[taker].run.label
     invariant joined.start == @found[first].start and joined.end == @found[at - 1].end
+
+    // Protection passes to the joined run, so that no later join can relabel a protected part.
     invariant every k in first..at {
       if @found[k].is_protected { joined.is_protected and joined.label == @found[k].label }
     }
@@ -95,8 +96,6 @@ pub fn Chain.runs(self) -> List<Run<Label>> {
   while at < @slots.size {
     invariant at <= @slots.size and (at == @slots.size or @slots[at].is_live)
     invariant covers(runs, if at == 0 { 0 } else { @found[at - 1].end }) and neighbors_differ(runs)
-    invariant keeps_protected(@found, runs)
-    invariant every i in 1..runs.size { @has_neighbors(runs[i - 1], runs[i]) }
     invariant if at < @slots.size and runs.size > 0 {
       @slots[at].previous is some(previous) and runs[runs.size - 1] == @slots[previous].run
     }

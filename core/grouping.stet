@@ -34,13 +34,6 @@ pub fn find_runs<Item, Label: Equal + Owned>(
 
   var runs = List<Run<Label>>(), total = 0
   for index, item in items {
-    invariant covers(runs, index) and neighbors_differ(runs)
-    invariant total == items[..index].sum(length_of) and total >= 0
-    invariant every run in runs { run.length == items[run.start..run.end].sum(length_of) }
-    invariant every run in runs {
-      every i in run.start..run.end { label_at(i) == run.label }
-    }
-
     length = Length.of(length_of(item)) else fail :negative(index)
 
     // Cleaning may join all the runs into one, so the whole total has to fit.

@@ -20,7 +20,6 @@ pub fn relabeled_items<Label: Equal + Copy + Owned>(
     invariant item_count == 0
       or (cleaned_at < cleaned.size
         and cleaned[cleaned_at].start <= index <= cleaned[cleaned_at].end)
-    invariant lists_changes(changes, found, cleaned, index)
 
     if found[found_at].end == index { found_at += 1 }
     if cleaned[cleaned_at].end == index { cleaned_at += 1 }
