@@ -43,3 +43,17 @@ test "a scrap that was refused gets another turn when its neighbor changes" {
   cleaned = timeline("abbdddccw").clean(3, may_take: (neighbor, _) => neighbor.length >= 3)
   expect spelled(cleaned) == "ddddddddd"
 }
+
+test "may_take sees a scrap's present label, and can look up the ones that it began with" {
+  letters = "swwdddd".char_list()
+  day = timeline("swwdddd")
+  by_label =
+    day.clean(4, may_take: (neighbor, scrap) => neighbor.label != 'd' or scrap.label != 's')
+  expect spelled(by_label) == "ddddddd"
+
+  by_items = day.clean(
+    4,
+    may_take: (neighbor, scrap) => neighbor.label != 'd' or not scrap.items(letters).has('s'),
+  )
+  expect spelled(by_items) == "www dddd"
+}
