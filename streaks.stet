@@ -7,7 +7,7 @@ import ./core/absorbing
 import ./core/bridging
 import ./core/grouping
 import ./core/report
-import ./core/run as base { covers, is_fully_absorbed, keeps_protected, neighbors_differ }
+import ./core/run as base { covers, is_fully_absorbed, keeps_protected, measures, neighbors_differ }
 
 // A length that isn't negative, in the caller's own unit.
 pub type Length = base.Length
@@ -34,7 +34,11 @@ pub fn by_key<Item, Label: Key + Copy + Owned>(
   length_of: pure fn(Item) -> Int,
 ) -> Timeline<Label> fails BadLength {
   claim fails == (items.any(item => length_of(item) < 0) or items.sum(length_of) > Int.max_value())
-  claim if succeeds { result.item_count == items.size }
+  claim if succeeds {
+    result.item_count == items.size and measures(result.runs, items, length_of)
+  }
+
+  claim if succeeds { not result.runs.any(run => run.is_protected) }
   claim if succeeds {
     every run in result.runs {
       every i in run.start..run.end { label_of(items[i]) == run.label }
@@ -58,7 +62,19 @@ pub fn by_neighbors<Item>(
   look_past: Size = 1,
 ) -> Timeline<Int> fails BadLength {
   claim fails == (items.any(item => length_of(item) < 0) or items.sum(length_of) > Int.max_value())
-  claim if succeeds { result.item_count == items.size }
+  claim if succeeds {
+    result.item_count == items.size and measures(result.runs, items, length_of)
+  }
+
+  claim if succeeds { not result.runs.any(run => run.is_protected) }
+
+  // The runs part where the test fails, and nowhere else.
+  claim if succeeds {
+    every run in result.runs {
+      (run.start == 0 or not belong_together(items[run.start - 1], items[run.start]))
+        and every i in run.start + 1..run.end { belong_together(items[i - 1], items[i]) }
+    }
+  }
 
   numbers = grouping.number_groups(items, belong_together, look_past)
   runs = grouping.find_runs(items, index => numbers[index], length_of)

@@ -1,6 +1,6 @@
 // Finds the runs in a list of items.
 
-import ./run { Length, Run, covers, neighbors_differ }
+import ./run { Length, Run, covers, measures, neighbors_differ }
 
 // Each case holds the position of the item at fault.
 pub type BadLength = negative(Size) | total_too_large(Size)
@@ -28,9 +28,8 @@ pub fn find_runs<Item, Label: Equal + Owned>(
     }
   }
 
-  claim if succeeds {
-    every run in result { run.length == items[run.start..run.end].sum(length_of) }
-  }
+  claim if succeeds { measures(result, items, length_of) }
+  claim if succeeds { not result.any(run => run.is_protected) }
 
   var runs = List<Run<Label>>(), total = 0
   for index, item in items {
@@ -57,9 +56,16 @@ pub fn number_groups<Item>(
   belong_together: pure fn(Item, Item) -> Bool,
   look_past: Size,
 ) -> List<Int> {
+  claim result.size == items.size
+  claim every i in 1..items.size {
+    (result[i - 1] == result[i]) == belong_together(items[i - 1], items[i])
+  }
+
   var numbers = List<Int>(), group_count = 0
   var last_positions = List<Size>()  // The last item of each run, apart from the latest run.
   for index, item in items {
+    invariant every number in numbers { number < group_count }
+
     if index > 0 and belong_together(items[index - 1], item) {
       numbers.push(numbers[index - 1])
       continue

@@ -30,6 +30,17 @@ pub spec fn neighbors_differ<Label: Equal>(runs: [Run<Label>]) -> Bool {
   every i in 1..runs.size { runs[i - 1].label != runs[i].label }
 }
 
+// Each run's length is the sum of its items' lengths.
+pub spec fn measures<Label, Item>(
+  runs: [Run<Label>],
+  items: [Item],
+  length_of: pure fn(Item) -> Int,
+) -> Bool {
+  every run in runs {
+    run.start <= run.end <= items.size and run.length == items[run.start..run.end].sum(length_of)
+  }
+}
+
 // No item of a protected run in found has another label in cleaned, or has lost its protection.
 pub spec fn keeps_protected<Label: Equal>(found: [Run<Label>], cleaned: [Run<Label>]) -> Bool {
   every run in cleaned {

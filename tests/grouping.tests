@@ -69,3 +69,18 @@ test "runs part exactly where the neighbor test fails" (readings: List<Reading>,
     expect runs.any(run => run.start == index) != is_close(readings[index - 1], readings[index])
   }
 }
+
+test "a neighbor test's runs are measured by their items, and start out unprotected" {
+  expect streaks.by_neighbors([20, 21, 95, 22], is_close, reading => reading).runs == [
+    Run<Int> { label: 0, start: 0, end: 2, length: 41 },
+    Run<Int> { label: 1, start: 2, end: 3, length: 95 },
+    Run<Int> { label: 0, start: 3, end: 4, length: 22 },
+  ]
+}
+
+test "a neighbor test refuses bad lengths too, and names the item" {
+  expect streaks.by_neighbors([5, -1], is_close, length => length) fails :negative(1)
+  expect streaks.by_neighbors([1, 2, 3], is_close, _ => Int.max_value()) fails :total_too_large(1)
+  expect "{streaks.BadLength.total_too_large(1)}"
+    == "the lengths up to item 1 add up to more than an Int holds"
+}
