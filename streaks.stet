@@ -76,8 +76,14 @@ pub fn by_neighbors<Item>(
     }
   }
 
+  // No two runs share a number by accident, which would let a real break be bridged.
+  claim if succeeds {
+    grouping.shares_only_resumed(result.runs, items, belong_together)
+  }
+
   numbers = grouping.number_groups(items, belong_together, look_past)
   runs = grouping.find_runs(items, index => numbers[index], length_of)
+  proof grouping.runs_are_new_or_resumed(runs, numbers, items, belong_together)
   Timeline { runs, item_count: items.size }
 }
 

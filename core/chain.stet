@@ -3,7 +3,7 @@
 // Each run that was found has a slot. When runs are joined, the first one's slot holds the result,
 // and the others are retired. So slots are always in the order of their runs.
 
-import ./run { Run, covers, keeps_protected, neighbors_differ }
+import ./run { Run, covering_runs_are_in_order, covers, keeps_protected, neighbors_differ }
 
 pub data Slot<Label> {
   run: Run<Label>,
@@ -188,12 +188,5 @@ spec fn protects_parts<Label: Equal>(slots: [Slot<Label>], found: [Run<Label>]) 
         slot.run.is_protected and slot.run.label == part.label
       }
     }
-  }
-}
-
-proof fn covering_runs_are_in_order<Label>(runs: [Run<Label>], item_count: Int) {
-  require covers(runs, item_count)
-  claim every j in 0..runs.size {
-    every i in 0..j { runs[i].end <= runs[j].start }
   }
 }

@@ -1,6 +1,10 @@
 // Finds the runs in a list of items.
 
-import ./run { Length, Run, covers, measures, neighbors_differ }
+part proofs/grouping
+
+import ./run {
+  Length, Run, covering_runs_are_in_order, covers, every_item_has_a_run, measures, neighbors_differ,
+}
 
 // Each case holds the position of the item at fault.
 pub type BadLength = negative(Size) | total_too_large(Size)
@@ -61,10 +65,17 @@ pub fn number_groups<Item>(
     (result[i - 1] == result[i]) == belong_together(items[i - 1], items[i])
   }
 
+  claim every i in 1..items.size { is_new_or_resumed(result, i, items, belong_together) }
+
   var numbers = List<Int>(), group_count = 0
   var last_positions = List<Size>()  // The last item of each run, apart from the latest run.
   for index, item in items {
     invariant every number in numbers { number < group_count }
+    invariant every last in last_positions {
+      last + 1 < index and numbers[last] != numbers[last + 1]
+    }
+
+    invariant every i in 1..index { is_new_or_resumed(numbers, i, items, belong_together) }
 
     if index > 0 and belong_together(items[index - 1], item) {
       numbers.push(numbers[index - 1])
@@ -87,4 +98,17 @@ pub fn number_groups<Item>(
   }
 
   numbers
+}
+
+// A run only has an earlier run's number if it picks up where one with that number left off.
+pub spec fn shares_only_resumed<Item>(
+  runs: [Run<Int>],
+  items: [Item],
+  belong_together: pure fn(Item, Item) -> Bool,
+) -> Bool {
+  every at, run in runs {
+    (every i in 0..at { runs[i].label != run.label }) or any i in 0..at {
+      runs[i].label == run.label and belong_together(items[runs[i].end - 1], items[run.start])
+    }
+  }
 }

@@ -65,3 +65,20 @@ pub spec fn is_fully_absorbed<Label>(
     }
   }
 }
+
+pub proof fn covering_runs_are_in_order<Label>(runs: [Run<Label>], item_count: Int) {
+  require covers(runs, item_count)
+  claim every j in 0..runs.size {
+    every i in 0..j { runs[i].end <= runs[j].start }
+  }
+}
+
+pub proof fn every_item_has_a_run<Label>(runs: [Run<Label>], item_count: Int, index: Int) {
+  require covers(runs, item_count), 0 <= index < item_count
+  claim any run in runs { run.start <= index < run.end }
+
+  last = runs[runs.size - 1]
+  if index < last.start {
+    every_item_has_a_run(runs[..runs.size - 1], last.start, index)
+  }
+}

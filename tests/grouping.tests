@@ -84,3 +84,32 @@ test "a neighbor test refuses bad lengths too, and names the item" {
   expect "{streaks.BadLength.total_too_large(1)}"
     == "the lengths up to item 1 add up to more than an Int holds"
 }
+
+// Numbers the runs as NOTES.md says, going by whole runs, where the package goes by items.
+fn plain_numbers(readings: [Int], look_past: Size) -> List<Int> {
+  var runs = List<List<Int>>()
+  for index, reading in readings {
+    if index == 0 or not is_close(readings[index - 1], reading) { runs.push([]) }
+    runs[runs.size - 1].push(reading)
+  }
+
+  var numbers = List<Int>()
+  for at, run in runs {
+    var number = (numbers.max() else -1) + 1
+    for earlier, other in runs[..at] {
+      runs_between = at - earlier - 1
+      if runs_between > look_past or numbers[earlier] == numbers[at - 1] { continue }
+      if is_close(other[other.size - 1], run[0]) { number = numbers[earlier] }
+    }
+
+    numbers.push(number)
+  }
+
+  numbers
+}
+
+type LookPast = Int where 0 <= it <= 4
+
+test "the numbers agree with a plain model" (readings: List<Reading>, look_past: LookPast) {
+  expect numbers_of(readings, look_past) == plain_numbers(readings, look_past)
+}
