@@ -1,6 +1,6 @@
 // Works out what the caller is told about the cleaned runs.
 
-import ./run { Run, covers }
+import ./run { Run, covering_runs_are_in_order, covers }
 
 pub data Relabel<Label> { index: Size, from: Label, to: Label }
 
@@ -33,20 +33,49 @@ pub fn relabeled_items<Label: Equal + Copy + Owned>(
 
 // Returns the longest run of each label, longest first. The earlier run wins a tie.
 pub fn longest_streaks<Label: Key + Copy + Owned>(runs: [Run<Label>]) -> List<Run<Label>> {
+  proved require covers(runs, runs.last()?.end else 0)
   claim are_longest(result, runs)
 
+  proof covering_runs_are_in_order(runs, runs.last()?.end else 0)
   var longest = Map<Label, Run<Label>>()
   for at, run in runs {
-    invariant every label, best in longest { best.label == label and runs.has(best) }
+    invariant every label, best in longest { best.label == label and runs[..at].has(best) }
     invariant every seen in runs[..at] {
-      longest.get(seen.label) is some(best) and best.length >= seen.length
+      longest.get(seen.label) is some(best) and (best == seen or outranks(best, seen))
     }
 
     if longest.get(run.label) is some(best) and best.length >= run.length { continue }
     longest[run.label] = run
   }
 
-  longest.values().sorted_by(run => (-run.length, run.start))
+  prove longest.values().all_distinct(run => run.label)
+  streaks = longest.values().sorted_by(run => (-run.length, run.start))
+  prove streaks.all_distinct(run => run.label)
+  prove every streak in streaks { runs.has(streak) }
+  prove every _, best in longest { streaks.has(best) }
+  prove every run in runs {
+    any streak in streaks {
+      streak.label == run.label and (streak == run or outranks(streak, run))
+    }
+  }
+
+  prove every j in 0..streaks.size {
+    every i in 0..j { streaks[i].label != streaks[j].label }
+  }
+
+  prove every a in runs {
+    every b in runs { a.start != b.start or a == b }
+  }
+
+  prove every j in 0..streaks.size {
+    every i in 0..j { streaks[i].start != streaks[j].start }
+  }
+
+  prove every j in 0..streaks.size {
+    every i in 0..j { outranks(streaks[i], streaks[j]) }
+  }
+
+  streaks
 }
 
 // The changes are those of the items 0..item_count: all of them, no others, in order and once each.
@@ -77,9 +106,25 @@ spec fn has_label<Label: Equal>(runs: [Run<Label>], index: Int, label: Label) ->
   any run in runs { run.start <= index < run.end and run.label == label }
 }
 
-// Each streak is one of the runs, and each run's label has a streak that's at least as long.
+// The streaks are the longest run of each label and nothing else, longest first.
 pub spec fn are_longest<Label: Equal>(longest: [Run<Label>], runs: [Run<Label>]) -> Bool {
-  (every streak in longest { runs.has(streak) }) and every run in runs {
-    any streak in longest { streak.label == run.label and streak.length >= run.length }
+  are_real = every streak in longest { runs.has(streak) }
+  are_complete = every run in runs {
+    any streak in longest {
+      streak.label == run.label and (streak == run or outranks(streak, run))
+    }
   }
+
+  are_distinct_and_in_order = every j in 0..longest.size {
+    every i in 0..j {
+      longest[i].label != longest[j].label and outranks(longest[i], longest[j])
+    }
+  }
+
+  are_real and are_complete and are_distinct_and_in_order
+}
+
+// The run is longer than the other, or as long and earlier.
+spec fn outranks<Label>(run: Run<Label>, other: Run<Label>) -> Bool {
+  run.length > other.length or (run.length == other.length and run.start < other.start)
 }
