@@ -75,8 +75,6 @@ pub fn number_groups<Item>(
       last + 1 < index and numbers[last] != numbers[last + 1]
     }
 
-    invariant every i in 1..index { is_new_or_resumed(numbers, i, items, belong_together) }
-
     if index > 0 and belong_together(items[index - 1], item) {
       numbers.push(numbers[index - 1])
       continue

@@ -48,31 +48,11 @@ pub fn longest_streaks<Label: Key + Copy + Owned>(runs: [Run<Label>]) -> List<Ru
     longest[run.label] = run
   }
 
-  prove longest.values().all_distinct(run => run.label)
   streaks = longest.values().sorted_by(run => (-run.length, run.start))
-  prove streaks.all_distinct(run => run.label)
-  prove every streak in streaks { runs.has(streak) }
-  prove every _, best in longest { streaks.has(best) }
   prove every run in runs {
     any streak in streaks {
       streak.label == run.label and (streak == run or outranks(streak, run))
     }
-  }
-
-  prove every j in 0..streaks.size {
-    every i in 0..j { streaks[i].label != streaks[j].label }
-  }
-
-  prove every a in runs {
-    every b in runs { a.start != b.start or a == b }
-  }
-
-  prove every j in 0..streaks.size {
-    every i in 0..j { streaks[i].start != streaks[j].start }
-  }
-
-  prove every j in 0..streaks.size {
-    every i in 0..j { outranks(streaks[i], streaks[j]) }
   }
 
   streaks

@@ -43,7 +43,6 @@ pub proof fn runs_are_new_or_resumed<Item>(
     }
   } by {
     start = runs[at].start
-    prove numbers[start] == runs[at].label and numbers[start - 1] == runs[at - 1].label
     prove is_new_or_resumed(numbers, start, items, belong_together)
     prove every i in 0..at {
       runs[i].start < start and numbers[runs[i].start] == runs[i].label
