@@ -7,7 +7,9 @@ import ./core/absorbing
 import ./core/bridging
 import ./core/grouping
 import ./core/report
-import ./core/run as base { covers, is_fully_absorbed, keeps_protected, measures, neighbors_differ }
+import ./core/run as base {
+  covers, is_fully_absorbed, joins_whole_runs, keeps_protected, measures, neighbors_differ,
+}
 
 // A length that isn't negative, in the caller's own unit.
 pub type Length = base.Length
@@ -128,6 +130,7 @@ pub fn Timeline.clean(
   claim terminates
   claim covers(result.runs, @item_count)
   claim neighbors_differ(result.runs)
+  claim joins_whole_runs(@runs, result.runs)
   claim is_fully_absorbed(result.runs, minimum, may_take)
   claim keeps_protected(@runs, result.runs)
   claim report.lists_changes(result.relabeled, @runs, result.runs, @item_count)

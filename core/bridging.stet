@@ -40,6 +40,7 @@ pub fn bridge_breaks<Label: Key + Copy + Owned>(
     if not can_bridge(chain, first, last, may_take) { continue }
     breaks.forget_between(chain, first, last)
     breaks.forget(last)
+    prove breaks.pairs_matching(runs)
     chain.join(first, last, first)
 
     // The joined run may be allowed to take a break that its parts weren't.
@@ -67,6 +68,7 @@ fn can_bridge<Label: Equal + Copy + Owned>(
   slots = chain.slots[..]
   var at = slots[first].next
   while at < last {
+    decreases slots.size - at
     invariant first < at <= slots.size and (at == slots.size or slots[at].is_live)
 
     run = slots[at].run
@@ -118,6 +120,7 @@ fn Breaks.forget_between<Label: Equal + Copy + Owned>(
 
   var at = chain.slots[first].next
   while at < last {
+    decreases chain.slots.size - at
     invariant at <= chain.slots.size and (at == chain.slots.size or chain.slots[at].is_live)
 
     earlier = @matches[at].earlier

@@ -3,7 +3,10 @@
 // Each run that was found has a slot. When runs are joined, the first one's slot holds the result,
 // and the others are retired. So slots are always in the order of their runs.
 
-import ./run { Run, covering_runs_are_in_order, covers, keeps_protected, neighbors_differ }
+import ./run {
+  Run, covering_runs_are_in_order, covers, is_joined, joins_whole_runs, keeps_protected,
+  neighbors_differ, total_length,
+}
 
 pub data Slot<Label> {
   run: Run<Label>,
@@ -40,7 +43,7 @@ pub fn Chain.after(self, at: Size) -> Size? {
 // Makes one run of those in the live slots first..=last, with the label of the one in slot taker.
 pub fn Chain.join(edit self, first: Size, last: Size, taker: Size) {
   proved require first <= taker <= last < @slots.size
-  proved require @slots[first].is_live and @slots[last].is_live
+  proved require @slots[first].is_live and @slots[taker].is_live and @slots[last].is_live
   proved require @can_join(first, last, @slots[taker].run.label)
   claim @found == old @found
   claim if first < last { @run_count() < (old self).run_count() }
@@ -57,6 +60,7 @@ pub fn Chain.join(edit self, first: Size, last: Size, taker: Size) {
   var joined = Run { ..@slots[first].run, label: @slots[taker].run.label }
   var at = @slots[first].next
   while at <= last {
+    decreases @slots.size - at
     invariant @slots.size == before.size and first < at <= before[last].next
     invariant at == before.size or before[at].is_live
     invariant every k in 0..before.size {
@@ -65,6 +69,8 @@ pub fn Chain.join(edit self, first: Size, last: Size, taker: Size) {
 
     invariant live_count(@slots) <= live_count(before) - if at > before[first].next { 1 } else { 0 }
     invariant joined.start == @found[first].start and joined.end == @found[at - 1].end
+    invariant joined.length == total_length(@found[first..at])
+    invariant joined.is_protected == any k in first..at { @found[k].is_protected }
 
     // Protection passes to the joined run, so that no later join can relabel a protected part.
     invariant every k in first..at {
@@ -88,17 +94,20 @@ pub fn Chain.runs(self) -> List<Run<Label>> {
   spec item_count = @found.last()?.end else 0
   proved require covers(@found, item_count)
   claim covers(result, item_count) and neighbors_differ(result)
-  claim keeps_protected(@found, result)
+  claim joins_whole_runs(@found, result) and keeps_protected(@found, result)
   claim every i in 1..result.size { @has_neighbors(result[i - 1], result[i]) }
 
   proof covering_runs_are_in_order(@found, item_count)
   var runs = List<Run<Label>>(), at: Size = 0
   while at < @slots.size {
+    decreases @slots.size - at
     invariant at <= @slots.size and (at == @slots.size or @slots[at].is_live)
     invariant covers(runs, if at == 0 { 0 } else { @found[at - 1].end }) and neighbors_differ(runs)
     invariant if at < @slots.size and runs.size > 0 {
       @slots[at].previous is some(previous) and runs[runs.size - 1] == @slots[previous].run
     }
+
+    invariant joins_whole_runs(@found, runs)
 
     runs.push(@slots[at].run)
     at = @slots[at].next
@@ -171,12 +180,13 @@ spec fn skips_only_retired<Label>(slots: [Slot<Label>]) -> Bool {
 }
 
 // A live slot's run is made of the found runs from its own slot up to the next live one.
-spec fn holds_parts<Label>(slots: [Slot<Label>], found: [Run<Label>]) -> Bool {
+spec fn holds_parts<Label: Equal>(slots: [Slot<Label>], found: [Run<Label>]) -> Bool {
   every at, slot in slots {
     if slot.is_live {
       at < slot.next <= found.size
         and slot.run.start == found[at].start
         and slot.run.end == found[slot.next - 1].end
+        and is_joined(slot.run, found, at, slot.next)
     }
   }
 }

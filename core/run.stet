@@ -41,6 +41,35 @@ pub spec fn measures<Label, Item>(
   }
 }
 
+// Each cleaned run is some whole found runs, joined. It's as long as they are together, it's
+// protected only if one of them is, and it has the label of one of them.
+pub spec fn joins_whole_runs<Label: Equal>(found: [Run<Label>], cleaned: [Run<Label>]) -> Bool {
+  every run in cleaned {
+    any first in 0..found.size {
+      any last in first..found.size { is_joined(run, found, first, last + 1) }
+    }
+  }
+}
+
+// The run is what joining found[from..to] makes.
+pub spec fn is_joined<Label: Equal>(
+  run: Run<Label>,
+  found: [Run<Label>],
+  from: Int,
+  to: Int,
+) -> Bool {
+  opaque
+
+  0 <= from < to <= found.size
+    and run.start == found[from].start
+    and run.end == found[to - 1].end
+    and run.length == total_length(found[from..to])
+    and run.is_protected == (any k in from..to { found[k].is_protected })
+    and any k in from..to { found[k].label == run.label }
+}
+
+pub spec fn total_length<Label>(runs: [Run<Label>]) -> Int { runs.sum(run => run.length) }
+
 // No item of a protected run in found has another label in cleaned, or has lost its protection.
 pub spec fn keeps_protected<Label: Equal>(found: [Run<Label>], cleaned: [Run<Label>]) -> Bool {
   every run in cleaned {
