@@ -8,7 +8,8 @@ import ./core/bridging
 import ./core/grouping
 import ./core/report
 import ./core/run as base {
-  covers, is_fully_absorbed, joins_whole_runs, keeps_protected, measures, neighbors_differ,
+  covers, is_fully_absorbed, joins_whole_runs, keeps_long, keeps_protected, measures,
+  neighbors_differ,
 }
 
 // A length that isn't negative, in the caller's own unit.
@@ -133,12 +134,17 @@ pub fn Timeline.clean(
   claim joins_whole_runs(@runs, result.runs)
   claim is_fully_absorbed(result.runs, minimum, may_take)
   claim keeps_protected(@runs, result.runs)
+  claim keeps_long(@runs, result.runs, max(minimum, bridge_under else minimum))
   claim report.lists_changes(result.relabeled, @runs, result.runs, @item_count)
   claim report.are_longest(result.longest, result.runs)
 
   var chain = bridging.bridge_breaks(@runs, bridge_under else minimum, may_take)
   absorbing.absorb_scraps(edit chain, minimum, prefer, may_take)
   runs = chain.runs()
+  prove every k, part in @runs {
+    if part.length >= max(minimum, bridge_under else minimum) { chain.keeps_label(k) }
+  }
+
   longest = report.longest_streaks(runs)
   relabeled = report.relabeled_items(@runs, runs, @item_count)
   Cleaned { runs, longest, relabeled }

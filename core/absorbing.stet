@@ -15,6 +15,9 @@ pub fn absorb_scraps<Label: Equal + Copy + Owned>(
 ) {
   claim chain.found == old chain.found
   claim every at in 0..chain.slots.size { not can_absorb(chain, at, minimum, may_take) }
+  claim every k, part in chain.found {
+    if part.length >= minimum and (old chain).keeps_label(k) { chain.keeps_label(k) }
+  }
 
   var queue = Heap<Scrap>()
   for at in 0..chain.slots.size {
@@ -31,6 +34,10 @@ pub fn absorb_scraps<Label: Equal + Copy + Owned>(
     // The queue may hold stale entries, but it never lacks a scrap that could be absorbed.
     invariant every k in 0..chain.slots.size {
       if can_absorb(chain, k, minimum, may_take) { is_queued(queue, chain, k) }
+    }
+
+    invariant every k, part in chain.found {
+      if part.length >= minimum and (old chain).keeps_label(k) { chain.keeps_label(k) }
     }
 
     if scrap_at(chain, scrap.at, minimum) != scrap { continue }
@@ -117,6 +124,14 @@ fn absorb<Label: Equal + Copy + Owned>(edit chain: Chain<Label>, at: Size, taker
     }
   }
 
+  // Only the scrap's own parts are relabeled, and none of them is longer than it.
+  claim every k, part in chain.found {
+    if part.length > (old chain).slots[at].run.length and (old chain).keeps_label(k) {
+      chain.keeps_label(k)
+    }
+  }
+
+  proof chain.parts_are_no_longer(at)
   label = chain.slots[taker].run.label
   var first = at, last = at
   if chain.before(at) is some(earlier) and chain.slots[earlier].run.label == label {

@@ -1,7 +1,7 @@
 // Bridges breaks. A break is all that lies between a run and the next run with the same label.
 
 import ./chain { Chain }
-import ./run { Length, Run, neighbors_differ }
+import ./run { Length, Run, neighbors_differ, total_length }
 
 // The break between the runs in two slots. The shortest comes first, and then the first to end, so
 // a break always comes before any that it lies inside.
@@ -12,12 +12,19 @@ Break is Ordered
 type Matches { earlier: Size?, later: Size? }
 
 // Keeps track of the breaks that are short enough to bridge. Its lists are indexed by slot.
-type Breaks {
+type Breaks<Label: Equal + Copy + Owned> {
   bridge_under: Length,
-  offsets: List<Length> = [],  // The total length of all that comes before each slot.
-  matches: List<Matches> = [],
+  offsets: List<Length>,  // The total length of all that comes before each slot.
+  matches: List<Matches>,
   queue: Heap<Break> = Heap(),
+  found: ProofOnly<List<Run<Label>>>,
 }
+  claim @offsets.size == @found.size and are_offsets(@offsets, @found)
+  claim @matches.size == @found.size and are_matches(@matches, @found)
+  claim every queued in @queue.items() {
+    is_match(@found, queued.first, queued.last)
+      and holds_only_noise(@found, queued.first, queued.last, @bridge_under)
+  }
 
 // Links the runs into a chain, and bridges the breaks in it that are shorter than bridge_under.
 pub fn bridge_breaks<Label: Key + Copy + Owned>(
@@ -27,20 +34,22 @@ pub fn bridge_breaks<Label: Key + Copy + Owned>(
 ) -> Chain<Label> {
   proved require neighbors_differ(runs)
   claim result.found == runs
+  claim every k, run in runs {
+    if run.length >= bridge_under { result.keeps_label(k) }
+  }
 
   var chain = Chain.new(runs), breaks = Breaks.new(runs, bridge_under)
   for at in 0..runs.size { breaks.enqueue_after(chain, at) }
 
   while breaks.queue.pop((a, b) => a < b) is some(Break { first, last, .. }) {
     decreases (chain.run_count(), breaks.queue.size)
-    invariant chain.found == runs and breaks.pairs_matching(runs)
+    invariant chain.found == runs and breaks.follows(chain) and breaks.bridge_under == bridge_under
     invariant every at in 0..runs.size { chain.slots[at].run.label == runs[at].label }
 
     if not chain.slots[first].is_live or not chain.slots[last].is_live { continue }
     if not can_bridge(chain, first, last, may_take) { continue }
     breaks.forget_between(chain, first, last)
     breaks.forget(last)
-    prove breaks.pairs_matching(runs)
     chain.join(first, last, first)
 
     // The joined run may be allowed to take a break that its parts weren't.
@@ -80,28 +89,36 @@ fn can_bridge<Label: Equal + Copy + Owned>(
   true
 }
 
-fn Breaks.new<Label: Key + Copy + Owned>(runs: [Run<Label>], bridge_under: Length) -> Breaks {
-  claim result.pairs_matching(runs)
+fn Breaks.new<Label: Key + Copy + Owned>(
+  runs: [Run<Label>],
+  bridge_under: Length,
+) -> Breaks<Label> {
+  claim result.found == runs and result.bridge_under == bridge_under
 
-  var breaks = Breaks { bridge_under }, latest = Map<Label, Size>(), total: Length = 0
+  var offsets = List<Length>(), matches = List<Matches>()
+  var latest = Map<Label, Size>(), total: Length = 0
   for at, run in runs {
-    invariant breaks.matches.size == at and breaks.pairs_matching(runs)
+    invariant offsets.size == at
+      and are_offsets(offsets, runs)
+      and total == total_length(runs[..at])
+    invariant matches.size == at and are_matches(matches, runs)
     invariant every label, slot in latest { slot < at and runs[slot].label == label }
 
-    breaks.offsets.push(total)
+    offsets.push(total)
     total += run.length
 
     earlier = latest.put(run.label, at)
-    breaks.matches.push(Matches { earlier, later: none })
-    if earlier is some(slot) { breaks.matches[slot].later = at }
+    matches.push(Matches { earlier, later: none })
+    if earlier is some(slot) { matches[slot].later = at }
   }
 
-  breaks
+  Breaks { bridge_under, offsets, matches, found: proof_only(runs) }
 }
 
 // Queues the break that follows the run in slot first, if there is one and it's short enough.
-fn Breaks.enqueue_after<Label: Equal + Copy + Owned>(edit self, chain: Chain<Label>, first: Size) {
-  claim if (old self).pairs_matching(chain.found) { @pairs_matching(chain.found) }
+fn Breaks.enqueue_after(edit self, chain: Chain<Label>, first: Size) {
+  proved require @follows(chain)
+  claim @found == old @found and @bridge_under == old @bridge_under
 
   last = @matches[first].later else return
   length = @offsets[last] - @offsets[chain.slots[first].next]
@@ -109,14 +126,10 @@ fn Breaks.enqueue_after<Label: Equal + Copy + Owned>(edit self, chain: Chain<Lab
 }
 
 // Forgets the runs in a break. The matches on either side of each now have a break between them.
-fn Breaks.forget_between<Label: Equal + Copy + Owned>(
-  edit self,
-  chain: Chain<Label>,
-  first: Size,
-  last: Size,
-) {
+fn Breaks.forget_between(edit self, chain: Chain<Label>, first: Size, last: Size) {
   proved require first < last < chain.slots.size and chain.slots[first].is_live
-  claim if (old self).pairs_matching(chain.found) { @pairs_matching(chain.found) }
+  proved require @follows(chain)
+  claim @found == old @found and @bridge_under == old @bridge_under
 
   var at = chain.slots[first].next
   while at < last {
@@ -137,13 +150,35 @@ fn Breaks.forget(edit self, at: Size) {
   if later is some(slot) { @matches[slot].earlier = earlier }
 }
 
-// Every link and every queued break pairs two runs that have the same label.
-spec fn Breaks.pairs_matching<Label: Equal>(self, runs: [Run<Label>]) -> Bool {
-  (every queued in @queue.items() { is_match(runs, queued.first, queued.last) })
-    and every at, matches in @matches {
-      (if matches.earlier is some(earlier) { is_match(runs, earlier, at) })
-        and (if matches.later is some(later) { is_match(runs, at, later) })
-    }
+// The chain is made of the same runs, and none of its slots has taken in a long one of another
+// label.
+spec fn Breaks.follows(self, chain: Chain<Label>) -> Bool {
+  chain.found == @found
+    and every at, slot in chain.slots { holds_only_noise(@found, at, slot.next, @bridge_under) }
+}
+
+// Giving the runs first..end the first one's label would relabel only short ones.
+spec fn holds_only_noise<Label: Equal>(
+  runs: [Run<Label>],
+  first: Size,
+  end: Size,
+  limit: Int,
+) -> Bool {
+  every k, run in runs {
+    if first <= k < end { run.length < limit or run.label == runs[first].label }
+  }
+}
+
+spec fn are_offsets<Label>(offsets: [Length], runs: [Run<Label>]) -> Bool {
+  every at, offset in offsets { at <= runs.size and offset == total_length(runs[..at]) }
+}
+
+// Every link pairs two runs that have the same label.
+spec fn are_matches<Label: Equal>(matches: [Matches], runs: [Run<Label>]) -> Bool {
+  every at, links in matches {
+    (if links.earlier is some(earlier) { is_match(runs, earlier, at) })
+      and (if links.later is some(later) { is_match(runs, at, later) })
+  }
 }
 
 spec fn is_match<Label: Equal>(runs: [Run<Label>], first: Int, last: Int) -> Bool {

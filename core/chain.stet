@@ -48,6 +48,15 @@ pub fn Chain.join(edit self, first: Size, last: Size, taker: Size) {
   claim @found == old @found
   claim if first < last { @run_count() < (old self).run_count() }
   claim @slots[first].run.label == (old @slots)[taker].run.label
+  claim @slots[first].next == (old @slots)[last].next
+  claim every k, part in @found {
+    if first <= k < @slots[first].next {
+      @keeps_label(k) == (part.label == @slots[first].run.label)
+    } else {
+      @keeps_label(k) == (old self).keeps_label(k)
+    }
+  }
+
   claim every k in 0..@slots.size {
     @slots[k].is_live == ((old @slots)[k].is_live and not (first < k <= last))
   }
@@ -95,6 +104,14 @@ pub fn Chain.runs(self) -> List<Run<Label>> {
   proved require covers(@found, item_count)
   claim covers(result, item_count) and neighbors_differ(result)
   claim joins_whole_runs(@found, result) and keeps_protected(@found, result)
+  claim every k, part in @found {
+    if @keeps_label(k) {
+      every run in result {
+        if part.start < run.end and run.start < part.end { run.label == part.label }
+      }
+    }
+  }
+
   claim every i in 1..result.size { @has_neighbors(result[i - 1], result[i]) }
 
   proof covering_runs_are_in_order(@found, item_count)
@@ -114,6 +131,13 @@ pub fn Chain.runs(self) -> List<Run<Label>> {
   }
 
   runs
+}
+
+// The run that was found at k still goes by its own label.
+pub spec fn Chain.keeps_label(self, k: Int) -> Bool {
+  every at, slot in @slots {
+    if slot.is_live and at <= k < slot.next { slot.run.label == @found[k].label }
+  }
 }
 
 pub spec fn Chain.run_count(self) -> Int { live_count(@slots) }
@@ -199,4 +223,9 @@ spec fn protects_parts<Label: Equal>(slots: [Slot<Label>], found: [Run<Label>]) 
       }
     }
   }
+}
+
+pub proof fn Chain.parts_are_no_longer(self, at: Size) {
+  require at < @slots.size and @slots[at].is_live
+  claim every k in at..@slots[at].next { @found[k].length <= @slots[at].run.length }
 }

@@ -81,6 +81,21 @@ pub spec fn keeps_protected<Label: Equal>(found: [Run<Label>], cleaned: [Run<Lab
   }
 }
 
+// No item of a found run that reaches the limit has another label in cleaned.
+pub spec fn keeps_long<Label: Equal>(
+  found: [Run<Label>],
+  cleaned: [Run<Label>],
+  limit: Int,
+) -> Bool {
+  every run in cleaned {
+    every part in found {
+      if part.length >= limit and part.start < run.end and run.start < part.end {
+        run.label == part.label
+      }
+    }
+  }
+}
+
 // Each run that's under the minimum is protected, or has no neighbor that may take it.
 pub spec fn is_fully_absorbed<Label>(
   runs: [Run<Label>],
