@@ -2,10 +2,17 @@
 //
 // A function that takes a closure is proved for the closures that it's given. Those here read their
 // answers from data that could be anything, so they stand for any that a caller could write.
-import ./core/run as base { covers }
-import ./streaks { Cleaned, Length, Run, Timeline }
 
-pub data Item { label: Int, length: Int }
+part core/proofs/items
+
+import ./core/report
+import ./core/run as base {
+  covers, every_item_has_a_run, covering_runs_are_in_order, is_joined, joins_whole_runs, measures,
+  total_length,
+}
+import ./streaks { Cleaned, Length, Relabel, Run, Timeline }
+
+pub data Item { label: Int, length: Int, is_pinned: Bool }
 
 pub fn by_any_key(items: [Item]) -> Timeline<Int> {
   streaks.by_key(items, item => item.label, item => item.length)
@@ -34,6 +41,109 @@ pub fn clean_by_any_rules(
     prefer: (neighbor, scrap) => scores.get((neighbor, scrap)) else 0,
     may_take: (neighbor, scrap) => allowed.has((neighbor, scrap)),
   )
+}
+
+// A Timeline doesn't hold its items, so the claims on clean can only speak of runs. These follow
+// the whole way from the items to the result, and state the rules in terms of the items.
+pub fn group_and_clean(
+  items: [Item],
+  minimum: Length,
+  bridge_under: Length?,
+  scores: Map<Pair, Int>,
+  allowed: Set<Pair>,
+) -> Cleaned<Int> {
+  claim fails
+    == (items.any(item => item.length < 0) or items.sum(item => item.length) > Int.max_value())
+  claim if succeeds {
+    covers(result.runs, items.size) and measures(result.runs, items, item => item.length)
+  }
+
+  // A run is protected just if it has a pinned item, and its label is one of its own items'.
+  claim if succeeds {
+    every run in result.runs {
+      run.is_protected == (any i in run.start..run.end { items[i].is_pinned })
+        and any i in run.start..run.end { items[i].label == run.label }
+    }
+  }
+
+  // An item that's pinned, or part of a long stretch, keeps its label.
+  claim if succeeds {
+    every run in result.runs {
+      every i in run.start..run.end {
+        if items[i].is_pinned or is_in_stretch(items, i, max(minimum, bridge_under else 0)) {
+          run.label == items[i].label
+        }
+      }
+    }
+  }
+
+  claim if succeeds { reports_changes(result.relabeled, result.runs, items) }
+
+  found = by_any_key(items).protecting(run => run.items(items).any(item => item.is_pinned))
+  cleaned = clean_by_any_rules(found, minimum, bridge_under, scores, allowed)
+  proof joining_keeps_lengths(found.runs, cleaned.runs, items)
+  proof changes_are_of_items(found.runs, cleaned.runs, cleaned.relabeled, items)
+  proof joining_keeps_pins_and_labels(found.runs, cleaned.runs, items)
+  prove every i in 0..items.size {
+    any part in found.runs {
+      part.start <= i < part.end
+        and part.label == items[i].label
+        and (if items[i].is_pinned { part.is_protected })
+        and (if is_in_stretch(items, i, max(minimum, bridge_under else 0)) {
+          part.length >= max(minimum, bridge_under else 0)
+        })
+    }
+  } by {
+    every_item_has_a_run(found.runs, items.size, i)
+    stretches_lie_in_runs(found.runs, items, i, max(minimum, bridge_under else 0))
+  }
+
+  cleaned
+}
+
+pub fn group_by_test_and_clean(
+  items: [Item],
+  together: [(Item, Item)],
+  look_past: Size,
+  chosen: [Run<Int>],
+  minimum: Length,
+  bridge_under: Length?,
+  scores: Map<Pair, Int>,
+  allowed: Set<Pair>,
+) -> Cleaned<Int> {
+  claim fails
+    == (items.any(item => item.length < 0) or items.sum(item => item.length) > Int.max_value())
+  claim if succeeds {
+    covers(result.runs, items.size) and measures(result.runs, items, item => item.length)
+  }
+
+  found = protecting_any(by_any_test(items, together, look_past), chosen)
+  cleaned = clean_by_any_rules(found, minimum, bridge_under, scores, allowed)
+  proof joining_keeps_lengths(found.runs, cleaned.runs, items)
+  cleaned
+}
+
+// An item is reported just if it's in a run that has another label, and with those two labels.
+spec fn reports_changes(changes: [Relabel<Int>], runs: [Run<Int>], items: [Item]) -> Bool {
+  every run in runs {
+    every i in run.start..run.end {
+      (items[i].label != run.label) == (any change in changes { change.index == i })
+        and every change in changes {
+          if change.index == i { change.from == items[i].label and change.to == run.label }
+        }
+    }
+  }
+}
+
+// The item at index is one of some adjacent items that have its label, and together reach the
+// limit.
+spec fn is_in_stretch(items: [Item], index: Int, limit: Int) -> Bool {
+  any start in 0..=index {
+    any end in index + 1..=items.size {
+      (every i in start..end { items[i].label == items[index].label })
+        and items[start..end].sum(item => item.length) >= limit
+    }
+  }
 }
 
 // Joining runs that cover the items gives back exactly those items.

@@ -95,7 +95,12 @@ pub fn by_neighbors<Item>(
 pub fn Timeline.protecting(self, should_protect: pure fn(Run<Label>) -> Bool) -> Timeline<Label> {
   claim result.item_count == @item_count and result.runs.size == @runs.size
   claim every i, run in @runs {
-    result.runs[i] == if should_protect(run) { Run { ..run, is_protected: true } } else { run }
+    result.runs[i]
+      == if run.is_protected or should_protect(run) {
+        Run { ..run, is_protected: true }
+      } else {
+        run
+      }
   }
 
   Timeline {
