@@ -9,7 +9,7 @@ import ./core/grouping
 import ./core/report
 import ./core/run as base {
   covers, is_fully_absorbed, joins_whole_runs, keeps_long, keeps_protected, measures,
-  neighbors_differ,
+  neighbors_differ, obeys_may_take,
 }
 
 // A length that isn't negative, in the caller's own unit.
@@ -140,16 +140,15 @@ pub fn Timeline.clean(
   claim is_fully_absorbed(result.runs, minimum, may_take)
   claim keeps_protected(@runs, result.runs)
   claim keeps_long(@runs, result.runs, max(minimum, bridge_under else minimum))
+  claim obeys_may_take(@runs, result.runs, may_take)
   claim report.lists_changes(result.relabeled, @runs, result.runs, @item_count)
   claim report.are_longest(result.longest, result.runs)
 
+  proof base.covering_runs_are_in_order(@runs, @item_count)
   var chain = bridging.bridge_breaks(@runs, bridge_under else minimum, may_take)
   absorbing.absorb_scraps(edit chain, minimum, prefer, may_take)
   runs = chain.runs()
-  prove every k, part in @runs {
-    if part.length >= max(minimum, bridge_under else minimum) { chain.keeps_label(k) }
-  }
-
+  proof base.covering_runs_are_in_order(runs, @item_count)
   longest = report.longest_streaks(runs)
   relabeled = report.relabeled_items(@runs, runs, @item_count)
   Cleaned { runs, longest, relabeled }

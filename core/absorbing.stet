@@ -1,7 +1,7 @@
 // Folds scraps, the unprotected runs that are under the minimum, into their neighbors.
 
 import ./chain { Chain }
-import ./run { Length, Run }
+import ./run { Length, Run, may_have_label }
 
 // A scrap as it was when it was queued. The shortest comes first, and then the earliest.
 type Scrap { length: Length, at: Size }
@@ -15,6 +15,7 @@ pub fn absorb_scraps<Label: Equal + Copy + Owned>(
 ) {
   claim chain.found == old chain.found
   claim every at in 0..chain.slots.size { not can_absorb(chain, at, minimum, may_take) }
+  claim if (old chain).obeys(may_take) { chain.obeys(may_take) }
   claim every k, part in chain.found {
     if part.length >= minimum and (old chain).keeps_label(k) { chain.keeps_label(k) }
   }
@@ -36,6 +37,7 @@ pub fn absorb_scraps<Label: Equal + Copy + Owned>(
       if can_absorb(chain, k, minimum, may_take) { is_queued(queue, chain, k) }
     }
 
+    invariant if (old chain).obeys(may_take) { chain.obeys(may_take) }
     invariant every k, part in chain.found {
       if part.length >= minimum and (old chain).keeps_label(k) { chain.keeps_label(k) }
     }
@@ -43,6 +45,11 @@ pub fn absorb_scraps<Label: Equal + Copy + Owned>(
     if scrap_at(chain, scrap.at, minimum) != scrap { continue }
 
     taker = choose_taker(chain, scrap.at, prefer, may_take) else continue
+    proof chain.parts_lie_within(scrap.at)
+    prove every k in scrap.at..chain.slots[scrap.at].next {
+      may_have_label(chain.found[k], chain.slots[taker].run.label, may_take)
+    }
+
     joined = absorb(edit chain, scrap.at, taker)
 
     // The joined run may still be a scrap, and may now be allowed to take one that's beside it.
@@ -92,6 +99,7 @@ fn choose_taker<Label: Equal + Copy + Owned>(
 ) -> Size? {
   claim (result is not none) == has_taker(chain, at, may_take)
   claim if result is some(taker) { chain.before(at) == taker or chain.after(at) == taker }
+  claim if result is some(taker) { may_take(chain.slots[taker].run, chain.slots[at].run) }
 
   slots = chain.slots[..]
   scrap = slots[at].run
@@ -124,14 +132,12 @@ fn absorb<Label: Equal + Copy + Owned>(edit chain: Chain<Label>, at: Size, taker
     }
   }
 
-  // Only the scrap's own parts are relabeled, and none of them is longer than it.
-  claim every k, part in chain.found {
-    if part.length > (old chain).slots[at].run.length and (old chain).keeps_label(k) {
-      chain.keeps_label(k)
-    }
+  // Only the scrap's own parts are relabeled.
+  claim every k, label in chain.labels {
+    was = old chain
+    label == if at <= k < was.slots[at].next { was.slots[taker].run.label } else { was.labels[k] }
   }
 
-  proof chain.parts_are_no_longer(at)
   label = chain.slots[taker].run.label
   var first = at, last = at
   if chain.before(at) is some(earlier) and chain.slots[earlier].run.label == label {

@@ -1,7 +1,7 @@
 // Bridges breaks. A break is all that lies between a run and the next run with the same label.
 
 import ./chain { Chain }
-import ./run { Length, Run, neighbors_differ, total_length }
+import ./run { Length, Run, are_in_order, may_have_label, neighbors_differ, total_length }
 
 // The break between the runs in two slots. The shortest comes first, and then the first to end, so
 // a break always comes before any that it lies inside.
@@ -32,8 +32,8 @@ pub fn bridge_breaks<Label: Key + Copy + Owned>(
   bridge_under: Length,
   may_take: pure fn(Run<Label>, Run<Label>) -> Bool,
 ) -> Chain<Label> {
-  proved require neighbors_differ(runs)
-  claim result.found == runs
+  proved require neighbors_differ(runs) and are_in_order(runs)
+  claim result.found == runs and result.obeys(may_take)
   claim every k, run in runs {
     if run.length >= bridge_under { result.keeps_label(k) }
   }
@@ -44,13 +44,14 @@ pub fn bridge_breaks<Label: Key + Copy + Owned>(
   while breaks.queue.pop((a, b) => a < b) is some(Break { first, last, .. }) {
     decreases (chain.run_count(), breaks.queue.size)
     invariant chain.found == runs and breaks.follows(chain) and breaks.bridge_under == bridge_under
-    invariant every at in 0..runs.size { chain.slots[at].run.label == runs[at].label }
+    invariant chain.obeys(may_take)
+    invariant every k, run in runs {
+      if run.length >= bridge_under { chain.keeps_label(k) }
+    }
 
     if not chain.slots[first].is_live or not chain.slots[last].is_live { continue }
     if not can_bridge(chain, first, last, may_take) { continue }
-    breaks.forget_between(chain, first, last)
-    breaks.forget(last)
-    chain.join(first, last, first)
+    breaks.bridge(edit chain, first, last)
 
     // The joined run may be allowed to take a break that its parts weren't.
     breaks.enqueue_after(chain, first)
@@ -68,18 +69,25 @@ fn can_bridge<Label: Equal + Copy + Owned>(
   may_take: pure fn(Run<Label>, Run<Label>) -> Bool,
 ) -> Bool {
   proved require first < last < chain.slots.size and chain.slots[first].is_live
+  proved require chain.slots[first].run.label == chain.slots[last].run.label
   claim if result {
-    every k in first + 1..last {
-      not (chain.slots[k].is_live and chain.slots[k].run.is_protected)
+    every k in chain.slots[first].next..last {
+      may_have_label(chain.found[k], chain.slots[first].run.label, may_take)
     }
   }
+
+  claim if result { has_no_protected(chain, first, last) }
 
   slots = chain.slots[..]
   var at = slots[first].next
   while at < last {
     decreases slots.size - at
     invariant first < at <= slots.size and (at == slots.size or slots[at].is_live)
+    invariant every k in slots[first].next..at {
+      may_have_label(chain.found[k], slots[first].run.label, may_take)
+    }
 
+    proof chain.parts_lie_within(at)
     run = slots[at].run
     if run.is_protected { return false }
     if not may_take(slots[first].run, run) and not may_take(slots[last].run, run) { return false }
@@ -125,6 +133,28 @@ fn Breaks.enqueue_after(edit self, chain: Chain<Label>, first: Size) {
   if length < @bridge_under { @queue.push(Break { length, last, first }, (a, b) => a < b) }
 }
 
+// Joins the two sides of a break, and all that's between them.
+fn Breaks.bridge(edit self, edit chain: Chain<Label>, first: Size, last: Size) {
+  proved require @follows(chain) and is_match(@found, first, last)
+  proved require holds_only_noise(@found, first, last, @bridge_under)
+  proved require chain.slots[first].is_live and chain.slots[last].is_live
+  proved require has_no_protected(chain, first, last)
+  claim @follows(chain) and @found == old @found and @bridge_under == old @bridge_under
+  claim chain.run_count() < (old chain).run_count()
+
+  // Only what's in the break is relabeled.
+  claim every k, label in chain.labels {
+    was = old chain
+    label == if was.slots[first].next <= k < last { @found[first].label } else { was.labels[k] }
+  }
+
+  @forget_between(chain, first, last)
+  @forget(last)
+  prove holds_only_noise(@found, last, chain.slots[last].next, @bridge_under)
+  prove holds_only_noise(@found, first, chain.slots[last].next, @bridge_under)
+  chain.join(first, last, first)
+}
+
 // Forgets the runs in a break. The matches on either side of each now have a break between them.
 fn Breaks.forget_between(edit self, chain: Chain<Label>, first: Size, last: Size) {
   proved require first < last < chain.slots.size and chain.slots[first].is_live
@@ -153,8 +183,19 @@ fn Breaks.forget(edit self, at: Size) {
 // The chain is made of the same runs, and none of its slots has taken in a long one of another
 // label.
 spec fn Breaks.follows(self, chain: Chain<Label>) -> Bool {
-  chain.found == @found
-    and every at, slot in chain.slots { holds_only_noise(@found, at, slot.next, @bridge_under) }
+  chain.found == @found and every at, slot in chain.slots {
+    slot.run.label == @found[at].label and holds_only_noise(@found, at, slot.next, @bridge_under)
+  }
+}
+
+spec fn has_no_protected<Label: Equal + Copy + Owned>(
+  chain: Chain<Label>,
+  first: Size,
+  last: Size,
+) -> Bool {
+  every k, slot in chain.slots {
+    if first < k < last { not (slot.is_live and slot.run.is_protected) }
+  }
 }
 
 // Giving the runs first..end the first one's label would relabel only short ones.

@@ -4,7 +4,7 @@
 // and the others are retired. So slots are always in the order of their runs.
 
 import ./run {
-  Run, covering_runs_are_in_order, covers, is_joined, joins_whole_runs, keeps_protected,
+  Run, are_in_order, may_have_label, covers, is_joined, joins_whole_runs, keeps_protected,
   neighbors_differ, total_length,
 }
 
@@ -18,19 +18,22 @@ pub data Slot<Label> {
 pub type Chain<Label: Equal + Copy + Owned> {
   pub readonly slots: List<Slot<Label>>,
   pub readonly found: ProofOnly<List<Run<Label>>>,
+  pub readonly labels: ProofOnly<List<Label>>,  // The label that each found run goes by now.
 }
+  claim @labels.size == @found.size and labels_parts(@slots, @labels) and are_in_order(@found)
   claim @slots.size == @found.size and (@slots.size == 0 or @slots[0].is_live)
   claim links_forward(@slots) and links_back(@slots) and skips_only_retired(@slots)
   claim holds_parts(@slots, @found) and protects_parts(@slots, @found)
 
 pub fn Chain.new(runs: [Run<Label>]) -> Chain<Label> {
-  proved require neighbors_differ(runs)
+  proved require neighbors_differ(runs) and are_in_order(runs)
   claim result.found == runs
+  claim every at in 0..runs.size { result.labels[at] == runs[at].label }
   claim every at in 0..runs.size { result.slots[at].run == runs[at] }
 
   slots =
     List.filled_by(runs.size, at => Slot { run: runs[at], previous: Size.of(at - 1), next: at + 1 })
-  Chain { slots, found: proof_only(runs) }
+  Chain { slots, found: proof_only(runs), labels: proof_only(runs.map(run => run.label)) }
 }
 
 pub fn Chain.before(self, at: Size) -> Size? { @slots[at].previous }
@@ -49,12 +52,9 @@ pub fn Chain.join(edit self, first: Size, last: Size, taker: Size) {
   claim if first < last { @run_count() < (old self).run_count() }
   claim @slots[first].run.label == (old @slots)[taker].run.label
   claim @slots[first].next == (old @slots)[last].next
-  claim every k, part in @found {
-    if first <= k < @slots[first].next {
-      @keeps_label(k) == (part.label == @slots[first].run.label)
-    } else {
-      @keeps_label(k) == (old self).keeps_label(k)
-    }
+  claim every k, label in @labels {
+    label
+      == if first <= k < @slots[first].next { @slots[first].run.label } else { (old @labels)[k] }
   }
 
   claim every k in 0..@slots.size {
@@ -94,6 +94,9 @@ pub fn Chain.join(edit self, first: Size, last: Size, taker: Size) {
     at = slot.next
   }
 
+  @labels = proof_only(
+    range_list(0, @labels.size).map(k => if first <= k < at { joined.label } else { @labels[k] })
+  )
   @slots[first].run = joined
   @slots[first].next = at
   if at < @slots.size { @slots[at].previous = first }
@@ -105,16 +108,13 @@ pub fn Chain.runs(self) -> List<Run<Label>> {
   claim covers(result, item_count) and neighbors_differ(result)
   claim joins_whole_runs(@found, result) and keeps_protected(@found, result)
   claim every k, part in @found {
-    if @keeps_label(k) {
-      every run in result {
-        if part.start < run.end and run.start < part.end { run.label == part.label }
-      }
+    every run in result {
+      if part.start < run.end and run.start < part.end { run.label == @labels[k] }
     }
   }
 
   claim every i in 1..result.size { @has_neighbors(result[i - 1], result[i]) }
 
-  proof covering_runs_are_in_order(@found, item_count)
   var runs = List<Run<Label>>(), at: Size = 0
   while at < @slots.size {
     decreases @slots.size - at
@@ -134,10 +134,10 @@ pub fn Chain.runs(self) -> List<Run<Label>> {
 }
 
 // The run that was found at k still goes by its own label.
-pub spec fn Chain.keeps_label(self, k: Int) -> Bool {
-  every at, slot in @slots {
-    if slot.is_live and at <= k < slot.next { slot.run.label == @found[k].label }
-  }
+pub spec fn Chain.keeps_label(self, k: Int) -> Bool { @labels[k] == @found[k].label }
+
+pub spec fn Chain.obeys(self, may_take: pure fn(Run<Label>, Run<Label>) -> Bool) -> Bool {
+  every k, part in @found { may_have_label(part, @labels[k], may_take) }
 }
 
 pub spec fn Chain.run_count(self) -> Int { live_count(@slots) }
@@ -215,6 +215,14 @@ spec fn holds_parts<Label: Equal>(slots: [Slot<Label>], found: [Run<Label>]) -> 
   }
 }
 
+spec fn labels_parts<Label: Equal>(slots: [Slot<Label>], labels: [Label]) -> Bool {
+  every at, slot in slots {
+    every k, label in labels {
+      if slot.is_live and at <= k < slot.next { label == slot.run.label }
+    }
+  }
+}
+
 spec fn protects_parts<Label: Equal>(slots: [Slot<Label>], found: [Run<Label>]) -> Bool {
   every at, slot in slots {
     every k, part in found {
@@ -225,7 +233,10 @@ spec fn protects_parts<Label: Equal>(slots: [Slot<Label>], found: [Run<Label>]) 
   }
 }
 
-pub proof fn Chain.parts_are_no_longer(self, at: Size) {
+pub proof fn Chain.parts_lie_within(self, at: Size) {
   require at < @slots.size and @slots[at].is_live
-  claim every k in at..@slots[at].next { @found[k].length <= @slots[at].run.length }
+  claim every k in at..@slots[at].next {
+    run = @slots[at].run
+    run.start <= @found[k].start and @found[k].end <= run.end and @found[k].length <= run.length
+  }
 }

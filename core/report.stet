@@ -1,6 +1,6 @@
 // Works out what the caller is told about the cleaned runs.
 
-import ./run { Run, covering_runs_are_in_order, covers }
+import ./run { Run, are_in_order, covers }
 
 pub data Relabel<Label> { index: Size, from: Label, to: Label }
 
@@ -33,10 +33,9 @@ pub fn relabeled_items<Label: Equal + Copy + Owned>(
 
 // Returns the longest run of each label, longest first. The earlier run wins a tie.
 pub fn longest_streaks<Label: Key + Copy + Owned>(runs: [Run<Label>]) -> List<Run<Label>> {
-  proved require covers(runs, runs.last()?.end else 0)
+  proved require are_in_order(runs)
   claim are_longest(result, runs)
 
-  proof covering_runs_are_in_order(runs, runs.last()?.end else 0)
   var longest = Map<Label, Run<Label>>()
   for at, run in runs {
     invariant every label, best in longest { best.label == label and runs[..at].has(best) }
@@ -65,7 +64,7 @@ pub spec fn lists_changes<Label: Equal>(
   cleaned: [Run<Label>],
   item_count: Int,
 ) -> Bool {
-  are_in_order = every i in 1..changes.size { changes[i - 1].index < changes[i].index }
+  are_ascending = every i in 1..changes.size { changes[i - 1].index < changes[i].index }
   are_real = every change in changes {
     change.index < item_count
       and change.from != change.to
@@ -79,7 +78,7 @@ pub spec fn lists_changes<Label: Equal>(
     }
   }
 
-  are_in_order and are_real and are_complete
+  are_ascending and are_real and are_complete
 }
 
 spec fn has_label<Label: Equal>(runs: [Run<Label>], index: Int, label: Label) -> Bool {

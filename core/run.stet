@@ -26,6 +26,12 @@ pub spec fn covers<Label>(runs: [Run<Label>], item_count: Int) -> Bool {
     and every i in 1..runs.size { runs[i - 1].end == runs[i].start }
 }
 
+pub spec fn are_in_order<Label>(runs: [Run<Label>]) -> Bool {
+  every j, run in runs {
+    run.start < run.end and every i in 0..j { runs[i].end <= run.start }
+  }
+}
+
 pub spec fn neighbors_differ<Label: Equal>(runs: [Run<Label>]) -> Bool {
   every i in 1..runs.size { runs[i - 1].label != runs[i].label }
 }
@@ -96,6 +102,35 @@ pub spec fn keeps_long<Label: Equal>(
   }
 }
 
+// Each found run has its own label in cleaned, or one that may_take let it be given.
+pub spec fn obeys_may_take<Label: Equal>(
+  found: [Run<Label>],
+  cleaned: [Run<Label>],
+  may_take: pure fn(Run<Label>, Run<Label>) -> Bool,
+) -> Bool {
+  every run in cleaned {
+    every part in found {
+      if part.start < run.end and run.start < part.end { may_have_label(part, run.label, may_take) }
+    }
+  }
+}
+
+// The label is the part's own, or a run with that label may take one that holds the part.
+pub spec fn may_have_label<Label: Equal>(
+  part: Run<Label>,
+  label: Label,
+  may_take: pure fn(Run<Label>, Run<Label>) -> Bool,
+) -> Bool {
+  label == part.label or any taker: Run<Label> {
+    any scrap: Run<Label> {
+      taker.label == label
+        and scrap.start <= part.start
+        and part.end <= scrap.end
+        and may_take(taker, scrap)
+    }
+  }
+}
+
 // Each run that's under the minimum is protected, or has no neighbor that may take it.
 pub spec fn is_fully_absorbed<Label>(
   runs: [Run<Label>],
@@ -112,9 +147,7 @@ pub spec fn is_fully_absorbed<Label>(
 
 pub proof fn covering_runs_are_in_order<Label>(runs: [Run<Label>], item_count: Int) {
   require covers(runs, item_count)
-  claim every j in 0..runs.size {
-    every i in 0..j { runs[i].end <= runs[j].start }
-  }
+  claim are_in_order(runs)
 }
 
 pub proof fn every_item_has_a_run<Label>(runs: [Run<Label>], item_count: Int, index: Int) {
