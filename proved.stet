@@ -15,14 +15,20 @@ import ./streaks { Cleaned, Length, Relabel, Run, Timeline }
 pub data Item { label: Int, length: Int, is_pinned: Bool }
 
 pub fn by_any_key(items: [Item]) -> Timeline<Int> {
+  claim never panics
+
   streaks.by_key(items, item => item.label, item => item.length)
 }
 
 pub fn by_any_test(items: [Item], together: [(Item, Item)], look_past: Size) -> Timeline<Int> {
+  claim never panics
+
   streaks.by_neighbors(items, (a, b) => together.has((a, b)), item => item.length, look_past)
 }
 
 pub fn protecting_any(timeline: Timeline<Int>, chosen: [Run<Int>]) -> Timeline<Int> {
+  claim never panics
+
   timeline.protecting(run => chosen.has(run))
 }
 
@@ -35,6 +41,8 @@ pub fn clean_by_any_rules(
   scores: Map<Pair, Int>,
   allowed: Set<Pair>,
 ) -> Cleaned<Int> {
+  claim never panics
+
   timeline.clean(
     minimum,
     bridge_under,

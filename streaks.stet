@@ -9,7 +9,7 @@ import ./core/grouping
 import ./core/report
 import ./core/run as base {
   covers, is_fully_absorbed, joins_whole_runs, keeps_long, keeps_protected, measures,
-  neighbors_differ, obeys_may_take,
+  neighbors_differ, obeys_may_take, total_length,
 }
 
 // A length that isn't negative, in the caller's own unit.
@@ -28,6 +28,7 @@ pub type Timeline<Label: Key + Copy + Owned> {
 }
   claim covers(@runs, @item_count)
   claim neighbors_differ(@runs)
+  claim total_length(@runs) <= Int.max_value()
 
 // Groups adjacent items that have equal labels. To measure a run by its number of items, pass
 // `_ => 1` for length_of.

@@ -26,6 +26,8 @@ pub fn absorb_scraps<Label: Equal + Copy + Owned>(
       if can_absorb(chain, k, minimum, may_take) { is_queued(queue, chain, k) }
     }
 
+    invariant every queued in queue.items() { queued.at < chain.slots.size }
+
     enqueue(edit queue, chain, at, minimum)
   }
 
@@ -41,6 +43,8 @@ pub fn absorb_scraps<Label: Equal + Copy + Owned>(
     invariant every k, part in chain.found {
       if part.length >= minimum and (old chain).keeps_label(k) { chain.keeps_label(k) }
     }
+
+    invariant every queued in queue.items() { queued.at < chain.slots.size }
 
     if scrap_at(chain, scrap.at, minimum) != scrap { continue }
 
@@ -58,6 +62,8 @@ pub fn absorb_scraps<Label: Equal + Copy + Owned>(
 }
 
 fn scrap_at<Label: Equal + Copy + Owned>(chain: Chain<Label>, at: Size, minimum: Length) -> Scrap? {
+  proved require at < chain.slots.size
+
   slot = chain.slots[at]
   if not slot.is_live or slot.run.is_protected or slot.run.length >= minimum { return none }
   Scrap { length: slot.run.length, at }
@@ -69,6 +75,11 @@ fn enqueue<Label: Equal + Copy + Owned>(
   at: Size,
   minimum: Length,
 ) {
+  proved require at < chain.slots.size
+  claim every scrap in queue.items() {
+    (old queue).items().has(scrap) or scrap.at < chain.slots.size
+  }
+
   claim every scrap in (old queue).items() { queue.items().has(scrap) }
   claim if scrap_at(chain, at, minimum) is not none { is_queued(queue, chain, at) }
 
@@ -81,6 +92,11 @@ fn enqueue_around<Label: Equal + Copy + Owned>(
   at: Size,
   minimum: Length,
 ) {
+  proved require at < chain.slots.size and chain.slots[at].is_live
+  claim every scrap in queue.items() {
+    (old queue).items().has(scrap) or scrap.at < chain.slots.size
+  }
+
   claim every scrap in (old queue).items() { queue.items().has(scrap) }
   claim every k in 0..chain.slots.size {
     is_apart(chain, k, at) or scrap_at(chain, k, minimum) is none or is_queued(queue, chain, k)
@@ -97,6 +113,7 @@ fn choose_taker<Label: Equal + Copy + Owned>(
   prefer: pure fn(Run<Label>, Run<Label>) -> Int,
   may_take: pure fn(Run<Label>, Run<Label>) -> Bool,
 ) -> Size? {
+  proved require at < chain.slots.size and chain.slots[at].is_live
   claim (result is not none) == has_taker(chain, at, may_take)
   claim if result is some(taker) { chain.before(at) == taker or chain.after(at) == taker }
   claim if result is some(taker) { may_take(chain.slots[taker].run, chain.slots[at].run) }

@@ -18,7 +18,9 @@ type Breaks<Label: Equal + Copy + Owned> {
   matches: List<Matches>,
   queue: Heap<Break> = Heap(),
   found: ProofOnly<List<Run<Label>>>,
+  is_tracked: ProofOnly<List<Bool>>,  // False once a slot has been forgotten.
 }
+  claim @is_tracked.size == @matches.size and are_mutual(@matches, @is_tracked)
   claim @offsets.size == @found.size and are_offsets(@offsets, @found)
   claim @matches.size == @found.size and are_matches(@matches, @found)
   claim every queued in @queue.items() {
@@ -33,6 +35,7 @@ pub fn bridge_breaks<Label: Key + Copy + Owned>(
   may_take: pure fn(Run<Label>, Run<Label>) -> Bool,
 ) -> Chain<Label> {
   proved require neighbors_differ(runs) and are_in_order(runs)
+  proved require total_length(runs) <= Int.max_value()
   claim result.found == runs and result.obeys(may_take)
   claim every k, run in runs {
     if run.length >= bridge_under { result.keeps_label(k) }
@@ -44,7 +47,7 @@ pub fn bridge_breaks<Label: Key + Copy + Owned>(
   while breaks.queue.pop((a, b) => a < b) is some(Break { first, last, .. }) {
     decreases (chain.run_count(), breaks.queue.size)
     invariant chain.found == runs and breaks.follows(chain) and breaks.bridge_under == bridge_under
-    invariant chain.obeys(may_take)
+    invariant breaks.tracks_live_runs(chain) and chain.obeys(may_take)
     invariant every k, run in runs {
       if run.length >= bridge_under { chain.keeps_label(k) }
     }
@@ -101,7 +104,9 @@ fn Breaks.new<Label: Key + Copy + Owned>(
   runs: [Run<Label>],
   bridge_under: Length,
 ) -> Breaks<Label> {
+  proved require total_length(runs) <= Int.max_value()
   claim result.found == runs and result.bridge_under == bridge_under
+  claim every is_tracked in result.is_tracked { is_tracked }
 
   var offsets = List<Length>(), matches = List<Matches>()
   var latest = Map<Label, Size>(), total: Length = 0
@@ -110,7 +115,14 @@ fn Breaks.new<Label: Key + Copy + Owned>(
       and are_offsets(offsets, runs)
       and total == total_length(runs[..at])
     invariant matches.size == at and are_matches(matches, runs)
-    invariant every label, slot in latest { slot < at and runs[slot].label == label }
+    invariant every label, slot in latest {
+      slot < at and runs[slot].label == label and matches[slot].later is none
+    }
+
+    invariant every k, links in matches {
+      (if links.earlier is some(slot) { matches[slot].later == k })
+        and (if links.later is some(slot) { slot < at and matches[slot].earlier == k })
+    }
 
     offsets.push(total)
     total += run.length
@@ -120,13 +132,20 @@ fn Breaks.new<Label: Key + Copy + Owned>(
     if earlier is some(slot) { matches[slot].later = at }
   }
 
-  Breaks { bridge_under, offsets, matches, found: proof_only(runs) }
+  Breaks {
+    bridge_under,
+    offsets,
+    matches,
+    found: proof_only(runs),
+    is_tracked: proof_only(runs.map(_ => true)),
+  }
 }
 
 // Queues the break that follows the run in slot first, if there is one and it's short enough.
 fn Breaks.enqueue_after(edit self, chain: Chain<Label>, first: Size) {
-  proved require @follows(chain)
+  proved require @follows(chain) and first < @is_tracked.size and @is_tracked[first]
   claim @found == old @found and @bridge_under == old @bridge_under
+  claim @matches == old @matches and @is_tracked == old @is_tracked
 
   last = @matches[first].later else return
   length = @offsets[last] - @offsets[chain.slots[first].next]
@@ -135,11 +154,12 @@ fn Breaks.enqueue_after(edit self, chain: Chain<Label>, first: Size) {
 
 // Joins the two sides of a break, and all that's between them.
 fn Breaks.bridge(edit self, edit chain: Chain<Label>, first: Size, last: Size) {
-  proved require @follows(chain) and is_match(@found, first, last)
+  proved require @follows(chain) and @tracks_live_runs(chain) and is_match(@found, first, last)
   proved require holds_only_noise(@found, first, last, @bridge_under)
   proved require chain.slots[first].is_live and chain.slots[last].is_live
   proved require has_no_protected(chain, first, last)
-  claim @follows(chain) and @found == old @found and @bridge_under == old @bridge_under
+  claim @follows(chain) and @tracks_live_runs(chain) and chain.slots[first].is_live
+  claim @found == old @found and @bridge_under == old @bridge_under
   claim chain.run_count() < (old chain).run_count()
 
   // Only what's in the break is relabeled.
@@ -158,13 +178,18 @@ fn Breaks.bridge(edit self, edit chain: Chain<Label>, first: Size, last: Size) {
 // Forgets the runs in a break. The matches on either side of each now have a break between them.
 fn Breaks.forget_between(edit self, chain: Chain<Label>, first: Size, last: Size) {
   proved require first < last < chain.slots.size and chain.slots[first].is_live
-  proved require @follows(chain)
+  proved require @follows(chain) and @tracks_live_runs(chain)
   claim @found == old @found and @bridge_under == old @bridge_under
+  claim every k, slot in chain.slots { @is_tracked[k] == (slot.is_live and not (first < k < last)) }
 
   var at = chain.slots[first].next
   while at < last {
     decreases chain.slots.size - at
-    invariant at <= chain.slots.size and (at == chain.slots.size or chain.slots[at].is_live)
+    invariant first < at <= chain.slots.size and (at == chain.slots.size or chain.slots[at].is_live)
+    invariant @found == old @found and @bridge_under == old @bridge_under
+    invariant every k, slot in chain.slots {
+      @is_tracked[k] == (slot.is_live and not (first < k < min(at, last)))
+    }
 
     earlier = @matches[at].earlier
     @forget(at)
@@ -175,17 +200,29 @@ fn Breaks.forget_between(edit self, chain: Chain<Label>, first: Size, last: Size
 
 // Links a run's matches to each other, and no longer to it.
 fn Breaks.forget(edit self, at: Size) {
+  proved require at < @is_tracked.size and @is_tracked[at]
+  claim @found == old @found and @bridge_under == old @bridge_under
+  claim @is_tracked == (old @is_tracked).with_item_at(at, false)
+
+  @is_tracked = proof_only(@is_tracked.with_item_at(at, false))
   Matches { earlier, later } = @matches[at]
   if earlier is some(slot) { @matches[slot].later = later }
   if later is some(slot) { @matches[slot].earlier = earlier }
 }
 
-// The chain is made of the same runs, and none of its slots has taken in a long one of another
-// label.
+// The chain is made of the same runs, none of its slots has taken in a long one of another label,
+// and none that's retired is still tracked.
 spec fn Breaks.follows(self, chain: Chain<Label>) -> Bool {
   chain.found == @found and every at, slot in chain.slots {
-    slot.run.label == @found[at].label and holds_only_noise(@found, at, slot.next, @bridge_under)
+    slot.run.label == @found[at].label
+      and holds_only_noise(@found, at, slot.next, @bridge_under)
+      and (slot.is_live or not @is_tracked[at])
   }
+}
+
+spec fn Breaks.tracks_live_runs(self, chain: Chain<Label>) -> Bool {
+  @is_tracked.size == chain.slots.size
+    and every at, slot in chain.slots { @is_tracked[at] == slot.is_live }
 }
 
 spec fn has_no_protected<Label: Equal + Copy + Owned>(
@@ -219,6 +256,20 @@ spec fn are_matches<Label: Equal>(matches: [Matches], runs: [Run<Label>]) -> Boo
   every at, links in matches {
     (if links.earlier is some(earlier) { is_match(runs, earlier, at) })
       and (if links.later is some(later) { is_match(runs, at, later) })
+  }
+}
+
+// A tracked slot only links to tracked ones, which link back to it.
+spec fn are_mutual(matches: [Matches], is_tracked: [Bool]) -> Bool {
+  every at, links in matches {
+    if is_tracked[at] {
+      (if links.earlier is some(slot) {
+        slot < at and is_tracked[slot] and matches[slot].later == at
+      })
+        and (if links.later is some(slot) {
+          slot < matches.size and is_tracked[slot] and matches[slot].earlier == at
+        })
+    }
   }
 }
 

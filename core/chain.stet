@@ -20,6 +20,7 @@ pub type Chain<Label: Equal + Copy + Owned> {
   pub readonly found: ProofOnly<List<Run<Label>>>,
   pub readonly labels: ProofOnly<List<Label>>,  // The label that each found run goes by now.
 }
+  claim total_length(@found) <= Int.max_value()
   claim @labels.size == @found.size and labels_parts(@slots, @labels) and are_in_order(@found)
   claim @slots.size == @found.size and (@slots.size == 0 or @slots[0].is_live)
   claim links_forward(@slots) and links_back(@slots) and skips_only_retired(@slots)
@@ -27,6 +28,7 @@ pub type Chain<Label: Equal + Copy + Owned> {
 
 pub fn Chain.new(runs: [Run<Label>]) -> Chain<Label> {
   proved require neighbors_differ(runs) and are_in_order(runs)
+  proved require total_length(runs) <= Int.max_value()
   claim result.found == runs
   claim every at in 0..runs.size { result.labels[at] == runs[at].label }
   claim every at in 0..runs.size { result.slots[at].run == runs[at] }
@@ -36,9 +38,15 @@ pub fn Chain.new(runs: [Run<Label>]) -> Chain<Label> {
   Chain { slots, found: proof_only(runs), labels: proof_only(runs.map(run => run.label)) }
 }
 
-pub fn Chain.before(self, at: Size) -> Size? { @slots[at].previous }
+pub fn Chain.before(self, at: Size) -> Size? {
+  proved require at < @slots.size
+
+  @slots[at].previous
+}
 
 pub fn Chain.after(self, at: Size) -> Size? {
+  proved require at < @slots.size
+
   next = @slots[at].next
   if next < @slots.size { next } else { none }
 }
@@ -86,6 +94,8 @@ pub fn Chain.join(edit self, first: Size, last: Size, taker: Size) {
       if @found[k].is_protected { joined.is_protected and joined.label == @found[k].label }
     }
 
+    prove total_length(@found[first..before[at].next]) <= total_length(@found)
+    prove joined.length + before[at].run.length == total_length(@found[first..before[at].next])
     edit slot = @slots[at]
     joined.end = slot.run.end
     joined.length += slot.run.length

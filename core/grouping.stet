@@ -4,6 +4,7 @@ part proofs/grouping
 
 import ./run {
   Length, Run, covering_runs_are_in_order, covers, every_item_has_a_run, measures, neighbors_differ,
+  total_length,
 }
 
 // Each case holds the position of the item at fault.
@@ -33,10 +34,13 @@ pub fn find_runs<Item, Label: Equal + Owned>(
   }
 
   claim if succeeds { measures(result, items, length_of) }
+  claim if succeeds { total_length(result) <= Int.max_value() }
   claim if succeeds { not result.any(run => run.is_protected) }
 
   var runs = List<Run<Label>>(), total = 0
   for index, item in items {
+    invariant total == total_length(runs)
+
     length = Length.of(length_of(item)) else fail :negative(index)
 
     // Cleaning may join all the runs into one, so the whole total has to fit.

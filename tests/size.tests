@@ -8,3 +8,11 @@ test "a hundred thousand runs fold into one" {
   expect cleaned.runs.map(run => run.length) == [100_000]
   expect cleaned.relabeled.size == labels.count(label => label != cleaned.runs[0].label)
 }
+
+test "runs that add up to the largest Int are bridged or absorbed without overflow" {
+  most = Int.max_value()
+  legs = [('d', most - 2), ('w', 1), ('d', 1)]
+  cleaned =
+    streaks.by_key(legs, leg => leg.0, leg => leg.1).clean(most, bridge_under: each(0, most))
+  expect cleaned.runs.map(run => (run.label, run.length)) == [('d', most)]
+}
