@@ -9,7 +9,7 @@ table Activity | mark: Char {
 
 data Minute { activity: Activity, is_confirmed: Bool = false }
 
-// One mark for known minute from 8:00.
+// One mark for each minute from 8:00.
 const recording = "........wwwww.DDDDDDDDDDDDwDDDDDDDDD..DDDDDD.wDDDDDwwwwwww"
 
 fn morning() -> List<Minute> {

@@ -138,3 +138,20 @@ test "it agrees with the model on long, noisy lists" {
     })
   }
 }
+
+// Random lists rarely have every tie and overlap, so this tries each short list of three labels.
+test "it agrees with the model on every list of up to six items" {
+  rules = Rules {
+    minimum: each(0, 3),
+    bridge_under: each(2, 4),
+    preference: :longer,
+    permission: each(Permission.all),
+  }
+
+  for size in 0..=6 {
+    for code in 0..3.pow(size) {
+      labels = List<Int>.filled_by(size, index => code / 3.pow(index) % 3)
+      compare(labels.map(label => Item { label, length: 1, is_protected: false }), rules)
+    }
+  }
+}
