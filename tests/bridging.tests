@@ -33,6 +33,17 @@ test "of two breaks that overlap, the shorter is bridged, or else the earlier" {
   expect bridged("wdwd", 2) == "www d"
 }
 
+test "of two equally long breaks, the inner one ends first and so goes first" {
+  // The two w's have no length, so the break between them is as long as the one between the d's.
+  day = streaks.by_key(
+    "dwswd".char_list(),
+    letter => letter,
+    letter => if letter == 'w' { 0 } else { 1 },
+  )
+  cleaned = day.clean(0, bridge_under: 2, may_take: (_, scrap) => scrap.end - scrap.start == 1)
+  expect spelled(cleaned) == "d www d"
+}
+
 test "a bridge can leave a new break, which is bridged too" {
   expect bridged("dddwwdwwddd", 6) == "ddddddddddd"
   expect bridged("dddwwdwwddd", 5) == "ddd wwwww ddd"
