@@ -6,9 +6,9 @@
 part core/proofs/items
 
 import ./core/report
-import ./core/run as base {
-  covers, every_item_has_a_run, covering_runs_are_in_order, is_joined, joins_whole_runs, measures,
-  total_length,
+import ./core/run {
+  covering_runs_are_in_order, covers, every_item_has_a_run, joins_whole_runs, measures,
+  neighbors_differ, total_length,
 }
 import ./streaks { Cleaned, Length, Relabel, Run, Timeline }
 

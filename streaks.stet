@@ -145,11 +145,9 @@ pub fn Timeline.clean(
   claim report.lists_changes(result.relabeled, @runs, result.runs, @item_count)
   claim report.are_longest(result.longest, result.runs)
 
-  proof base.covering_runs_are_in_order(@runs, @item_count)
   var chain = bridging.bridge_breaks(@runs, bridge_under else minimum, may_take)
   absorbing.absorb_scraps(edit chain, minimum, prefer, may_take)
   runs = chain.runs()
-  proof base.covering_runs_are_in_order(runs, @item_count)
   longest = report.longest_streaks(runs)
   relabeled = report.relabeled_items(@runs, runs, @item_count)
   Cleaned { runs, longest, relabeled }

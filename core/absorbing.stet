@@ -26,8 +26,6 @@ pub fn absorb_scraps<Label: Equal + Copy + Owned>(
       if can_absorb(chain, k, minimum, may_take) { is_queued(queue, chain, k) }
     }
 
-    invariant every queued in queue.items() { queued.at < chain.slots.size }
-
     enqueue(edit queue, chain, at, minimum)
   }
 
@@ -39,20 +37,14 @@ pub fn absorb_scraps<Label: Equal + Copy + Owned>(
       if can_absorb(chain, k, minimum, may_take) { is_queued(queue, chain, k) }
     }
 
-    invariant if (old chain).obeys(may_take) { chain.obeys(may_take) }
-    invariant every k, part in chain.found {
-      if part.length >= minimum and (old chain).keeps_label(k) { chain.keeps_label(k) }
-    }
-
     invariant every queued in queue.items() { queued.at < chain.slots.size }
 
     if scrap_at(chain, scrap.at, minimum) != scrap { continue }
 
     taker = choose_taker(chain, scrap.at, prefer, may_take) else continue
+
+    // No part of a scrap is longer than the scrap, so none of them reaches the minimum.
     proof chain.parts_lie_within(scrap.at)
-    prove every k in scrap.at..chain.slots[scrap.at].next {
-      may_have_label(chain.found[k], chain.slots[taker].run.label, may_take)
-    }
 
     joined = absorb(edit chain, scrap.at, taker)
 

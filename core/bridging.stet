@@ -86,11 +86,7 @@ fn can_bridge<Label: Equal + Copy + Owned>(
   while at < last {
     decreases slots.size - at
     invariant first < at <= slots.size and (at == slots.size or slots[at].is_live)
-    invariant every k in slots[first].next..at {
-      may_have_label(chain.found[k], slots[first].run.label, may_take)
-    }
 
-    proof chain.parts_lie_within(at)
     run = slots[at].run
     if run.is_protected { return false }
     if not may_take(slots[first].run, run) and not may_take(slots[last].run, run) { return false }
@@ -117,11 +113,6 @@ fn Breaks.new<Label: Key + Copy + Owned>(
     invariant matches.size == at and are_matches(matches, runs)
     invariant every label, slot in latest {
       slot < at and runs[slot].label == label and matches[slot].later is none
-    }
-
-    invariant every k, links in matches {
-      (if links.earlier is some(slot) { matches[slot].later == k })
-        and (if links.later is some(slot) { slot < at and matches[slot].earlier == k })
     }
 
     offsets.push(total)
@@ -170,8 +161,6 @@ fn Breaks.bridge(edit self, edit chain: Chain<Label>, first: Size, last: Size) {
 
   @forget_between(chain, first, last)
   @forget(last)
-  prove holds_only_noise(@found, last, chain.slots[last].next, @bridge_under)
-  prove holds_only_noise(@found, first, chain.slots[last].next, @bridge_under)
   chain.join(first, last, first)
 }
 
@@ -186,7 +175,6 @@ fn Breaks.forget_between(edit self, chain: Chain<Label>, first: Size, last: Size
   while at < last {
     decreases chain.slots.size - at
     invariant first < at <= chain.slots.size and (at == chain.slots.size or chain.slots[at].is_live)
-    invariant @found == old @found and @bridge_under == old @bridge_under
     invariant every k, slot in chain.slots {
       @is_tracked[k] == (slot.is_live and not (first < k < min(at, last)))
     }

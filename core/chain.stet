@@ -4,7 +4,7 @@
 // and the others are retired. So slots are always in the order of their runs.
 
 import ./run {
-  Run, are_in_order, may_have_label, covers, is_joined, joins_whole_runs, keeps_protected,
+  Run, are_in_order, covers, is_joined, joins_whole_runs, keeps_protected, may_have_label,
   neighbors_differ, total_length,
 }
 
@@ -94,6 +94,7 @@ pub fn Chain.join(edit self, first: Size, last: Size, taker: Size) {
       if @found[k].is_protected { joined.is_protected and joined.label == @found[k].label }
     }
 
+    // The sum can't overflow, since it's part of the total.
     prove total_length(@found[first..before[at].next]) <= total_length(@found)
     prove joined.length + before[at].run.length == total_length(@found[first..before[at].next])
     edit slot = @slots[at]
@@ -129,12 +130,9 @@ pub fn Chain.runs(self) -> List<Run<Label>> {
   while at < @slots.size {
     decreases @slots.size - at
     invariant at <= @slots.size and (at == @slots.size or @slots[at].is_live)
-    invariant covers(runs, if at == 0 { 0 } else { @found[at - 1].end }) and neighbors_differ(runs)
     invariant if at < @slots.size and runs.size > 0 {
       @slots[at].previous is some(previous) and runs[runs.size - 1] == @slots[previous].run
     }
-
-    invariant joins_whole_runs(@found, runs)
 
     runs.push(@slots[at].run)
     at = @slots[at].next

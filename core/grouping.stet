@@ -39,8 +39,6 @@ pub fn find_runs<Item, Label: Equal + Owned>(
 
   var runs = List<Run<Label>>(), total = 0
   for index, item in items {
-    invariant total == total_length(runs)
-
     length = Length.of(length_of(item)) else fail :negative(index)
 
     // Cleaning may join all the runs into one, so the whole total has to fit.

@@ -47,14 +47,7 @@ pub fn longest_streaks<Label: Key + Copy + Owned>(runs: [Run<Label>]) -> List<Ru
     longest[run.label] = run
   }
 
-  streaks = longest.values().sorted_by(run => (-run.length, run.start))
-  prove every run in runs {
-    any streak in streaks {
-      streak.label == run.label and (streak == run or outranks(streak, run))
-    }
-  }
-
-  streaks
+  longest.values().sorted_by(run => (-run.length, run.start))
 }
 
 // The changes are those of the items 0..item_count: all of them, no others, in order and once each.

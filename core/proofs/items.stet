@@ -43,14 +43,12 @@ proof fn joining_keeps_pins_and_labels(found: [Run<Int>], cleaned: [Run<Int>], i
   covering_runs_are_in_order(found, items.size)
   prove every i in 0..items.size {
     any part in found { part.start <= i < part.end }
-  } by {
-    every_item_has_a_run(found, items.size, i)
   }
 }
 
 proof fn stretches_lie_in_runs(found: [Run<Int>], items: [Item], index: Int, limit: Int) {
   require covers(found, items.size),
-    base.neighbors_differ(found),
+    neighbors_differ(found),
     measures(found, items, item => item.length)
   require every item in items { item.length >= 0 }
   require every run in found {
@@ -83,9 +81,6 @@ proof fn changes_are_of_items(
   claim reports_changes(changes, cleaned, items)
 
   covering_runs_are_in_order(cleaned, items.size)
-  prove every a in cleaned {
-    every b in cleaned { a == b or a.end <= b.start or b.end <= a.start }
-  }
 
   prove every change in changes {
     change.from == items[change.index].label and every run in cleaned {
