@@ -15,6 +15,8 @@
 5. A real run is never mistaken for noise: one that's too long to be a scrap or a break keeps its label.
 6. I'm told of every item whose label changed, and of no other.
 7. A run's length is the sum of its items' lengths, and no run of a label is longer than that label's longest streak.
+8. Cleaning invents nothing: a cleaned run's label comes from one of its own items, and it's protected only if one of its parts was.
+9. No item gets a label unless a run with that label was allowed to take it.
 
 ## Other rules
 - In a tie, the earlier wins: of two scraps, two neighbors or two streaks. Of two equally long breaks, it's the one that ends first.

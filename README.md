@@ -72,14 +72,30 @@ careful = timeline.protecting(run => run.end == legs.size).clean(
 With a handful of labels, cleaning n runs takes about n log n steps: bench/main.stet cleans two million noisy items in about two seconds at worst. A break that's refused is still read, so it's slower if thousands of labels recur within `bridge_under`, around a run that can't be taken.
 
 ## What's proved
-- Joining the runs gives back the items exactly, and neighboring runs never share a label, both before and after cleaning.
-- After cleaning, no run is under the minimum unless it's protected or no neighbor may take it. That goes by each run's `length` and `is_protected`. It's only tested that a joined run's length is the sum of its parts, and that it's protected only if one of them was.
-- A protected run is never relabeled.
+Of finding runs:
+- Joining the runs gives back the items exactly, and neighboring runs never share a label. Both still hold after cleaning.
+- A run's length is the sum of its items' lengths, and no run starts out protected. Grouping fails exactly when a length is negative or the total is too large.
+- `by_key` puts each item in a run with that item's label.
+- `by_neighbors` cuts where the test fails, and nowhere else. A run only gets an earlier run's number if it passes the test with the end of a run that has that number.
+- `protecting` protects the runs that pass its test, and changes nothing else.
+
+Of cleaning:
+- Each cleaned run is made of whole runs that were found. Its length is the sum of its items' lengths, its label is that of one of those runs, and it's protected exactly if one of them was.
+- No run is left under the minimum, unless it's protected or no neighbor may take it.
+- A protected run is never relabeled, and nor is a found run that reaches both `minimum` and `bridge_under`.
+- A run only gets a new label if `may_take` lets some run with that label take some run that holds it. So a rule about the taker's label and the scrap's items, like the one above, is never broken.
 - `relabeled` has every item whose label changed, once each and in order, with the right labels, and has no others.
-- `longest` has only cleaned runs, and for each label has one that's as long as any other.
-- `by_key` puts each item in a run with that item's label. Grouping fails exactly when a length is negative or the total is too large.
-- Cleaning always ends.
+- `longest` has exactly one run for each label that's left, which is its longest, and they come longest first. The earlier run wins each tie.
 
-The proofs are about calls that return. They're checked for Int labels, with closures that look up their answers in arbitrary tables (proved.stet).
+Grouping, protecting and cleaning never panic, unless your closure does or memory runs out, and cleaning always ends.
 
-The rest is only tested, mostly against a slow, plain model: which breaks are bridged, the shortest-first order, the choice of neighbor, that a long run keeps its label, that `longest` is in order with one run for each label, and where `by_neighbors` cuts and how it numbers. Indexes and arithmetic are checked at run time where the compiler can't prove them, and `run.items` panics if it's given too short a list.
+**Where the proofs stop.** They're checked for Int labels, with closures that look up their answers in arbitrary tables. proved.stet does that, and follows the items all the way from grouping to the cleaned result. With the default `may_take`, which allows everything, the claims about it are trivially true, and `stet prove` notes that for the demo and the benchmark.
+
+**Only tested,** mostly against slow, plain models:
+- Which breaks are bridged, and that none is left that could be. The proofs would allow bridging nothing.
+- Which short runs are joined: the shortest-first order, the choice of neighbor, and that a run which grows to the minimum is then kept.
+- That `may_take` is asked about the actual neighbor and scrap, which matters if your rule looks at their lengths or positions.
+- The exact numbers that `by_neighbors` gives: that a run does pick up the nearest match, and only within `look_past`.
+- Which item a `BadLength` names, and that a long list takes nowhere near quadratic time.
+
+**Checked at run time:** `run.items` panics if it's given too short a list.
