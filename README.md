@@ -83,13 +83,13 @@ Of cleaning:
 - Each cleaned run is made of whole runs that were found. Its length is the sum of its items' lengths, its label is that of one of those runs, and it's protected exactly if one of them was.
 - No run is left under the minimum, unless it's protected or no neighbor may take it.
 - A protected run is never relabeled, and nor is a found run that reaches both `minimum` and `bridge_under`.
-- A run only gets a new label if `may_take` lets some run with that label take some run that holds it. So a rule about the taker's label and the scrap's items, like the one above, is never broken.
+- A run only gets a new label if `may_take` lets some run with that label take some run that holds it. So a rule that refuses a label to any scrap with a certain item in it, like the one above, is never broken.
 - `relabeled` has every item whose label changed, once each and in order, with the right labels, and has no others.
 - `longest` has exactly one run for each label that's left, which is its longest, and they come longest first. The earlier run wins each tie.
 
 Grouping, protecting and cleaning never panic, unless your closure does or memory runs out, and cleaning always ends.
 
-**Where the proofs stop.** They're checked for Int labels, with closures that look up their answers in arbitrary tables. proved.stet does that, and follows the items all the way from grouping to the cleaned result. With the default `may_take`, which allows everything, the claims about it are trivially true, and `stet prove` notes that for the demo and the benchmark.
+**Where the proofs stop.** They're checked for Int labels, with closures that look up their answers in arbitrary tables. proved.stet does that, and follows the items all the way from grouping to the cleaned result. `stet prove` also checks the demo by itself, and notes that its default `may_take` makes three claims empty, and that it doesn't build two invariants of `by_neighbors`. `stet prove proved.stet` proves all five.
 
 **Only tested,** mostly against slow, plain models:
 - Which breaks are bridged, and that none is left that could be. The proofs would allow bridging nothing.
