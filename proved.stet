@@ -51,6 +51,18 @@ pub fn clean_by_any_rules(
   )
 }
 
+// A user's release proves the package's claims again for their own labels, and fails if it can't.
+// Labels that hold text or a list are the hardest, since a proof's have no limit on their size.
+pub fn clean_by_texts(items: [Text], minimum: Length) -> Cleaned<Text> {
+  streaks.by_key(items, item => item, _ => 1).clean(minimum)
+}
+
+pub type NestedLabel = (Text?, List<List<Int>>)
+
+pub fn clean_by_nested_labels(items: [NestedLabel], minimum: Length) -> Cleaned<NestedLabel> {
+  streaks.by_key(items, item => item, _ => 1).clean(minimum)
+}
+
 // A Timeline doesn't hold its items, so the claims on clean can only speak of runs. These follow
 // the whole way from the items to the result, and state the rules in terms of the items.
 pub fn group_and_clean(
