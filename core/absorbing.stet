@@ -142,9 +142,10 @@ fn absorb<Label: Equal + Copy + Owned>(edit chain: Chain<Label>, at: Size, taker
   }
 
   // Only the scrap's own parts are relabeled.
-  claim every k, label in chain.labels {
+  claim every k, now in chain.labels {
     was = old chain
-    label == if at <= k < was.slots[at].next { was.slots[taker].run.label } else { was.labels[k] }
+    now.label
+      == if at <= k < was.slots[at].next { was.slots[taker].run.label } else { was.labels[k].label }
   }
 
   label = chain.slots[taker].run.label

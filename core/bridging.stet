@@ -154,9 +154,10 @@ fn Breaks.bridge(edit self, edit chain: Chain<Label>, first: Size, last: Size) {
   claim chain.run_count() < (old chain).run_count()
 
   // Only what's in the break is relabeled.
-  claim every k, label in chain.labels {
+  claim every k, now in chain.labels {
     was = old chain
-    label == if was.slots[first].next <= k < last { @found[first].label } else { was.labels[k] }
+    now.label
+      == if was.slots[first].next <= k < last { @found[first].label } else { was.labels[k].label }
   }
 
   @forget_between(chain, first, last)

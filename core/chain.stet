@@ -15,10 +15,14 @@ pub data Slot<Label> {
   is_live: Bool = true,
 }
 
+// In a proof, a list of bare Texts could hold one that's too long to be a Text, and so couldn't be
+// passed to code. A record's field always fits its type.
+pub data Tag<Label> { label: Label }
+
 pub type Chain<Label: Equal + Copy + Owned> {
   pub readonly slots: List<Slot<Label>>,
   pub readonly found: ProofOnly<List<Run<Label>>>,
-  pub readonly labels: ProofOnly<List<Label>>,  // The label that each found run goes by now.
+  pub readonly labels: ProofOnly<List<Tag<Label>>>,  // The label that each found run goes by now.
 }
   claim total_length(@found) <= Int.max_value()
   claim @labels.size == @found.size and labels_parts(@slots, @labels) and are_in_order(@found)
@@ -30,12 +34,16 @@ pub fn Chain.new(runs: [Run<Label>]) -> Chain<Label> {
   proved require neighbors_differ(runs) and are_in_order(runs)
   proved require total_length(runs) <= Int.max_value()
   claim result.found == runs
-  claim every at in 0..runs.size { result.labels[at] == runs[at].label }
+  claim every at in 0..runs.size { result.labels[at].label == runs[at].label }
   claim every at in 0..runs.size { result.slots[at].run == runs[at] }
 
   slots =
     List.filled_by(runs.size, at => Slot { run: runs[at], previous: Size.of(at - 1), next: at + 1 })
-  Chain { slots, found: proof_only(runs), labels: proof_only(runs.map(run => run.label)) }
+  Chain {
+    slots,
+    found: proof_only(runs),
+    labels: proof_only(runs.map(run => Tag { label: run.label })),
+  }
 }
 
 pub fn Chain.before(self, at: Size) -> Size? {
@@ -60,9 +68,13 @@ pub fn Chain.join(edit self, first: Size, last: Size, taker: Size) {
   claim if first < last { @run_count() < (old self).run_count() }
   claim @slots[first].run.label == (old @slots)[taker].run.label
   claim @slots[first].next == (old @slots)[last].next
-  claim every k, label in @labels {
-    label
-      == if first <= k < @slots[first].next { @slots[first].run.label } else { (old @labels)[k] }
+  claim every k, now in @labels {
+    now.label
+      == if first <= k < @slots[first].next {
+        @slots[first].run.label
+      } else {
+        (old @labels)[k].label
+      }
   }
 
   claim every k in 0..@slots.size {
@@ -106,7 +118,8 @@ pub fn Chain.join(edit self, first: Size, last: Size, taker: Size) {
   }
 
   @labels = proof_only(
-    range_list(0, @labels.size).map(k => if first <= k < at { joined.label } else { @labels[k] })
+    range_list(0, @labels.size)
+      .map(k => if first <= k < at { Tag { label: joined.label } } else { @labels[k] })
   )
   @slots[first].run = joined
   @slots[first].next = at
@@ -120,7 +133,7 @@ pub fn Chain.runs(self) -> List<Run<Label>> {
   claim joins_whole_runs(@found, result) and keeps_protected(@found, result)
   claim every k, part in @found {
     every run in result {
-      if part.start < run.end and run.start < part.end { run.label == @labels[k] }
+      if part.start < run.end and run.start < part.end { run.label == @labels[k].label }
     }
   }
 
@@ -142,10 +155,10 @@ pub fn Chain.runs(self) -> List<Run<Label>> {
 }
 
 // The run that was found at k still goes by its own label.
-pub spec fn Chain.keeps_label(self, k: Int) -> Bool { @labels[k] == @found[k].label }
+pub spec fn Chain.keeps_label(self, k: Int) -> Bool { @labels[k].label == @found[k].label }
 
 pub spec fn Chain.obeys(self, may_take: pure fn(Run<Label>, Run<Label>) -> Bool) -> Bool {
-  every k, part in @found { may_have_label(part, @labels[k], may_take) }
+  every k, part in @found { may_have_label(part, @labels[k].label, may_take) }
 }
 
 pub spec fn Chain.run_count(self) -> Int { live_count(@slots) }
@@ -223,10 +236,10 @@ spec fn holds_parts<Label: Equal>(slots: [Slot<Label>], found: [Run<Label>]) -> 
   }
 }
 
-spec fn labels_parts<Label: Equal>(slots: [Slot<Label>], labels: [Label]) -> Bool {
+spec fn labels_parts<Label: Equal>(slots: [Slot<Label>], labels: [Tag<Label>]) -> Bool {
   every at, slot in slots {
-    every k, label in labels {
-      if slot.is_live and at <= k < slot.next { label == slot.run.label }
+    every k, now in labels {
+      if slot.is_live and at <= k < slot.next { now.label == slot.run.label }
     }
   }
 }

@@ -20,4 +20,4 @@ fn main() {
 END
 
 stet release
-test "$(out/* drive drive walk drive)" = "drive for 4"
+test "$(out/main drive drive walk drive)" = "drive for 4"
