@@ -16,8 +16,12 @@ import local/streaks
 fn main() {
   cleaned = streaks.by_key(Env.args(), word => "{word}", _ => 1).clean(minimum: 2)
   for run in cleaned.runs { Console.print("{run.label} for {run.length}") }
+
+  by_cell = streaks.by_key(Env.args(), word => [Int(word.size), 0], _ => 1).clean(minimum: 2)
+  Console.print("{by_cell.relabeled.size} relabeled")
 }
 END
 
 stet release
-test "$(out/main drive drive walk drive)" = "drive for 4"
+test "$(out/main drive drive walk drive)" = "drive for 4
+1 relabeled"
