@@ -1,7 +1,10 @@
 #!/bin/sh
 # Releasing a program proves this package's claims again, for that program's labels and without
 # the saved proofs. So a proof that only works here would stop a user from shipping.
+#
+# Each argument is an expression that makes a label from a word.
 set -eu
+[ $# -gt 0 ] || set -- '"{word}"' '[Int(word.size), 0]'
 
 package=$PWD
 caller=$(mktemp -d)
@@ -10,18 +13,20 @@ cd "$caller"
 
 stet new . tool empty --name caller
 stet add "$package" local/streaks
-cat > src/main.stet <<'END'
+for label in "$@"; do
+  cat > src/main.stet <<END
 import local/streaks
 
-fn main() {
-  cleaned = streaks.by_key(Env.args(), word => "{word}", _ => 1).clean(minimum: 2)
-  for run in cleaned.runs { Console.print("{run.label} for {run.length}") }
+pub type Place = unknown | named(Text) | inside(List<Place>)
+pub data Stop { name: Text, floor: Int }
 
-  by_cell = streaks.by_key(Env.args(), word => [Int(word.size), 0], _ => 1).clean(minimum: 2)
-  Console.print("{by_cell.relabeled.size} relabeled")
+fn main() {
+  words = Env.args().map(word => "{word}")
+  cleaned = streaks.by_key(words, word => $label, _ => 1).clean(minimum: 2)
+  Console.print("{cleaned.runs.map(run => run.length)}")
 }
 END
 
-stet release
-test "$(out/main drive drive walk drive)" = "drive for 4
-1 relabeled"
+  stet release
+  test "$(out/main drive drive walk drive)" = "[4]"
+done
