@@ -5,7 +5,7 @@
 
 import ./run {
   Run, are_in_order, covers, is_joined, joins_whole_runs, keeps_protected, may_have_label,
-  neighbors_differ, total_length,
+  neighbors_differ, parts_add_up, total_length,
 }
 
 pub data Slot<Label> {
@@ -85,18 +85,36 @@ pub fn Chain.join(edit self, first: Size, last: Size, taker: Size) {
     k == first or (@slots[k].run == (old @slots)[k].run and @slots[k].next == (old @slots)[k].next)
   }
 
-  spec before = @slots
+  joined = @joined_run(first, last, taker)
+  next = @slots[last].next
+  retire_after(edit @slots, first, last)
+  @labels = proof_only(
+    range_list(0, @labels.size)
+      .map(k => if first <= k < next { Tag { label: joined.label } } else { @labels[k] })
+  )
+  @slots[first].run = joined
+  @slots[first].next = next
+  if next < @slots.size { @slots[next].previous = first }
+}
+
+// Each user's release searches for these proofs afresh, so join's two loops are kept apart, where
+// they're easy to prove for any label.
+fn Chain.joined_run(self, first: Size, last: Size, taker: Size) -> Run<Label> {
+  proved require first <= taker <= last < @slots.size
+  proved require @slots[first].is_live and @slots[taker].is_live and @slots[last].is_live
+  proved require @can_join(first, last, @slots[taker].run.label)
+  claim result.label == @slots[taker].run.label
+  claim result.start == @found[first].start and result.end == @found[@slots[last].next - 1].end
+  claim is_joined(result, @found, first, @slots[last].next)
+  claim every k in first..@slots[last].next {
+    if @found[k].is_protected { result.is_protected and result.label == @found[k].label }
+  }
+
   var joined = Run { ..@slots[first].run, label: @slots[taker].run.label }
   var at = @slots[first].next
   while at <= last {
     decreases @slots.size - at
-    invariant @slots.size == before.size and first < at <= before[last].next
-    invariant at == before.size or before[at].is_live
-    invariant every k in 0..before.size {
-      @slots[k] == Slot { ..before[k], is_live: before[k].is_live and not (first < k < at) }
-    }
-
-    invariant live_count(@slots) <= live_count(before) - if at > before[first].next { 1 } else { 0 }
+    invariant first < at <= @slots[last].next and (at == @slots.size or @slots[at].is_live)
     invariant joined.start == @found[first].start and joined.end == @found[at - 1].end
     invariant joined.length == total_length(@found[first..at])
     invariant joined.is_protected == any k in first..at { @found[k].is_protected }
@@ -107,23 +125,48 @@ pub fn Chain.join(edit self, first: Size, last: Size, taker: Size) {
     }
 
     // The sum can't overflow, since it's part of the total.
-    prove total_length(@found[first..before[at].next]) <= total_length(@found)
-    prove joined.length + before[at].run.length == total_length(@found[first..before[at].next])
-    edit slot = @slots[at]
+    proof parts_add_up(@found, first, at, @slots[at].next)
+    prove is_joined(@slots[at].run, @found, at, @slots[at].next)
+    slot = @slots[at]
     joined.end = slot.run.end
     joined.length += slot.run.length
     joined.is_protected = joined.is_protected or slot.run.is_protected
-    slot.is_live = false
     at = slot.next
   }
 
-  @labels = proof_only(
-    range_list(0, @labels.size)
-      .map(k => if first <= k < at { Tag { label: joined.label } } else { @labels[k] })
-  )
-  @slots[first].run = joined
-  @slots[first].next = at
-  if at < @slots.size { @slots[at].previous = first }
+  prove at == @slots[last].next
+  prove is_joined(@slots[taker].run, @found, taker, @slots[taker].next)
+  prove @slots[taker].next <= at
+  prove any k in first..at { @found[k].label == joined.label }
+  joined
+}
+
+// Retires the live slots that come after first, up to and including last.
+fn retire_after<Label: Equal>(edit slots: List<Slot<Label>>, first: Size, last: Size) {
+  proved require first <= last < slots.size and slots[first].is_live and slots[last].is_live
+  proved require links_forward(slots) and skips_only_retired(slots)
+  claim slots.size == (old slots).size
+  claim every k, slot in old slots {
+    slots[k] == Slot { ..slot, is_live: slot.is_live and not (first < k <= last) }
+  }
+
+  claim if first < last { live_count(slots) < live_count(old slots) }
+
+  spec before = slots
+  var at = slots[first].next
+  while at <= last {
+    decreases slots.size - at
+    invariant slots.size == before.size and first < at <= before[last].next
+    invariant at == before.size or before[at].is_live
+    invariant every k in 0..before.size {
+      slots[k] == Slot { ..before[k], is_live: before[k].is_live and not (first < k < at) }
+    }
+
+    invariant live_count(slots) <= live_count(before) - if at > before[first].next { 1 } else { 0 }
+
+    slots[at].is_live = false
+    at = slots[at].next
+  }
 }
 
 pub fn Chain.runs(self) -> List<Run<Label>> {

@@ -159,3 +159,10 @@ pub proof fn every_item_has_a_run<Label>(runs: [Run<Label>], item_count: Int, in
     every_item_has_a_run(runs[..runs.size - 1], last.start, index)
   }
 }
+
+pub proof fn parts_add_up<Label>(runs: [Run<Label>], from: Int, middle: Int, to: Int) {
+  require 0 <= from <= middle <= to <= runs.size
+  claim total_length(runs[from..middle]) + total_length(runs[middle..to])
+    == total_length(runs[from..to])
+  claim total_length(runs[from..to]) <= total_length(runs)
+}
