@@ -113,3 +113,11 @@ type LookPast = Int where 0 <= it <= 4
 test "the numbers agree with a plain model" (readings: List<Reading>, look_past: LookPast) {
   expect numbers_of(readings, look_past) == plain_numbers(readings, look_past)
 }
+
+test "a run doesn't pick up from one whose number has since drifted away" {
+  // The 60 lies between a 30 and a 20, which don't belong together, so it isn't a break.
+  readings = [18, 19, 20, 95, 22, 24, 26, 28, 30, 60, 20, 19, 18]
+  found = streaks.by_neighbors(readings, is_close, _ => 1, look_past: 3)
+  cleaned = found.clean(0, bridge_under: 2)
+  expect cleaned.runs.map(run => (run.start, run.end)) == [(0, 9), (9, 10), (10, 13)]
+}
