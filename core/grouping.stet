@@ -100,15 +100,19 @@ pub fn number_groups<Item>(
   numbers
 }
 
-// A run only has an earlier run's number if it picks up where one with that number left off.
+// Each run picks up where the last one with its number left off. So the two sides of any break
+// belong together.
 pub spec fn shares_only_resumed<Item>(
   runs: [Run<Int>],
   items: [Item],
   belong_together: pure fn(Item, Item) -> Bool,
 ) -> Bool {
   every at, run in runs {
-    (every i in 0..at { runs[i].label != run.label }) or any i in 0..at {
-      runs[i].label == run.label and belong_together(items[runs[i].end - 1], items[run.start])
+    every before in 0..at {
+      if runs[before].label == run.label
+          and (every i in before + 1..at { runs[i].label != run.label }) {
+        belong_together(items[runs[before].end - 1], items[run.start])
+      }
     }
   }
 }
