@@ -17,6 +17,7 @@
 7. A run's length is the sum of its items' lengths, and no run of a label is longer than that label's longest streak.
 8. Cleaning invents nothing: a cleaned run's label comes from one of its own items, and it's protected only if one of its parts was.
 9. No item gets a label unless a run with that label was allowed to take it.
+10. With a neighbor test, the two sides of a break pass the test: each run does with the last one before it that has its number.
 
 ## Other rules
 - In a tie, the earlier wins: of two scraps, two neighbors or two streaks. Of two equally long breaks, it's the one that ends first.
@@ -28,4 +29,4 @@
 - A scrap or a break that was refused gets another turn when a run beside it changes.
 - A protected run can take in others, and the joined run is protected.
 - An item that ends up with the label it began with isn't reported as relabeled.
-- With a neighbor test, a run picks up the nearest earlier run that matches, but never gets the number of the run just before it.
+- With a neighbor test, a run picks up the nearest earlier run that matches, but only the latest run with each number can be picked up.

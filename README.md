@@ -44,7 +44,7 @@ Each returns a `Timeline`, whose `runs` you can read. A `Run` has a `label`, the
 
 A length is an Int in any unit, and `_ => 1` counts items. Grouping fails with `BadLength` if one is negative, or if their total doesn't fit in an Int.
 
-With `by_neighbors`, a run that picks up where an earlier one left off gets that run's number, if at most `look_past` runs lie between them. So if close readings belong together, `20 21 95 22` makes the runs 0, 1 and 0, and the spike can be bridged.
+With `by_neighbors`, a run that picks up where an earlier one left off gets that run's number, if at most `look_past` runs lie between them and none of those has that number. So if close readings belong together, `20 21 95 22` makes the runs 0, 1 and 0, and the spike can be bridged.
 
 ## Cleaning them
 `timeline.clean(minimum)` does two things, each shortest first:
@@ -76,7 +76,7 @@ Of finding runs:
 - Joining the runs gives back the items exactly, and neighboring runs never share a label. Both still hold after cleaning.
 - A run's length is the sum of its items' lengths, and no run starts out protected. Grouping fails exactly when a length is negative or the total is too large.
 - `by_key` puts each item in a run with that item's label.
-- `by_neighbors` cuts where the test fails, and nowhere else. A run only gets an earlier run's number if it passes the test with the end of a run that has that number.
+- `by_neighbors` cuts where the test fails, and nowhere else. A run only reuses a number if its first item passes the test with the last item before it that has that number.
 - `protecting` protects the runs that pass its test, and changes nothing else.
 
 Of cleaning:

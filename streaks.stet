@@ -58,7 +58,7 @@ pub fn by_key<Item, Label: Key + Copy + Owned>(
 //
 // A run that picks up where an earlier one left off gets that run's number, so that the break
 // between them can be bridged. That's when the earlier run's last item and its own first item
-// belong together, and at most look_past runs lie between them.
+// belong together, at most look_past runs lie between them, and none of those has that number.
 pub fn by_neighbors<Item>(
   items: [Item],
   belong_together: pure fn(Item, Item) -> Bool,

@@ -67,31 +67,36 @@ pub fn number_groups<Item>(
     (result[i - 1] == result[i]) == belong_together(items[i - 1], items[i])
   }
 
-  claim every i in 1..items.size { is_new_or_resumed(result, i, items, belong_together) }
+  claim every i in 0..items.size { continues_its_group(result, i, items, belong_together) }
 
-  var numbers = List<Int>(), group_count = 0
+  var numbers = List<Int>()
+  var group_ends = List<Size>()      // For each number, the latest item that has it.
   var last_positions = List<Size>()  // The last item of each run, apart from the latest run.
   for index, item in items {
-    invariant every number in numbers { number < group_count }
-    invariant every last in last_positions {
-      last + 1 < index and numbers[last] != numbers[last + 1]
+    invariant numbers.size == index
+    invariant every i, number in numbers {
+      0 <= number < group_ends.size and i <= group_ends[number]
     }
 
+    invariant every last in last_positions { last + 1 < index }
+    invariant every i in 0..index { continues_its_group(numbers, i, items, belong_together) }
+
     if index > 0 and belong_together(items[index - 1], item) {
+      group_ends[numbers[index - 1]] = index
       numbers.push(numbers[index - 1])
       continue
     }
 
-    // The item has just failed the test, so it mustn't get the same number by way of an older run.
-    resumed = last_positions.last_items(look_past).last_where(
-      last => numbers[last] != numbers[index - 1] and belong_together(items[last], item)
-    )
+    // A group can only be resumed from its end, since that's what a bridge would join this item to.
+    resumed = last_positions.last_items(look_past)
+      .last_where(last => group_ends[numbers[last]] == last and belong_together(items[last], item))
 
     if resumed is some(last) {
+      group_ends[numbers[last]] = index
       numbers.push(numbers[last])
     } else {
-      numbers.push(group_count)
-      group_count += 1
+      numbers.push(group_ends.size)
+      group_ends.push(index)
     }
 
     if index > 0 { last_positions.push(index - 1) }

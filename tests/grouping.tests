@@ -98,7 +98,7 @@ fn plain_numbers(readings: [Int], look_past: Size) -> List<Int> {
     var number = (numbers.max() else -1) + 1
     for earlier, other in runs[..at] {
       runs_between = at - earlier - 1
-      if runs_between > look_past or numbers[earlier] == numbers[at - 1] { continue }
+      if runs_between > look_past or numbers[earlier + 1..].has(numbers[earlier]) { continue }
       if is_close(other[other.size - 1], run[0]) { number = numbers[earlier] }
     }
 
