@@ -1,4 +1,5 @@
 import streaks
+import ./letters { timeline }
 
 // Work that grew with the square of the number of runs would run out of time here.
 test "a hundred thousand runs fold into one" {
@@ -15,4 +16,12 @@ test "runs that add up to the largest Int are bridged or absorbed without overfl
   cleaned =
     streaks.by_key(legs, leg => leg.0, leg => leg.1).clean(most, bridge_under: each(0, most))
   expect cleaned.runs.map(run => (run.label, run.length)) == [('d', most)]
+}
+
+test "a long break that's refused isn't read again each time its side grows" {
+  letters = "d" + "ws".repeat(200_000) + "f" + "dw".repeat(200_000) + "d"
+  cleaned = timeline(letters)
+    .protecting(run => run.label == 'f')
+    .clean(0, bridge_under: letters.size, may_take: (neighbor, _) => neighbor.label == 'd')
+  expect cleaned.runs.size == 400_003
 }
