@@ -1,4 +1,4 @@
-import streaks
+import streaks { Cleaned, Run }
 import ./letters { timeline }
 
 // Work that grew with the square of the number of runs would run out of time here.
@@ -24,4 +24,50 @@ test "a long break that's refused isn't read again each time its side grows" {
     .protecting(run => run.label == 'f')
     .clean(0, bridge_under: letters.size, may_take: (neighbor, _) => neighbor.label == 'd')
   expect cleaned.runs.size == 400_003
+}
+
+data Leg { label: Int, length: Int = 1 }
+
+// What stops the breaks around the runs labeled -1 and -2 from being bridged.
+type Obstacle = protected | refused_by_all | refused_by_some
+
+fn Obstacle.allows(self, neighbor: Run<Int>, scrap: Run<Int>) -> Bool {
+  match self {
+    :protected => true
+    :refused_by_all => scrap.label >= 0
+    :refused_by_some => scrap.label != -1 - neighbor.label.floor_mod(2)
+  }
+}
+
+// Puts the obstacle between the two lists, and bridges all that it can. The labels 1 to 3 are
+// noise that never takes anything.
+fn bridge_around(obstacle: Obstacle, before: [Leg], after: [Leg]) -> Cleaned<Int> {
+  legs = before + [Leg { label: -1 }, Leg { label: -2 }] + after
+  streaks
+    .by_key(legs, leg => leg.label, leg => leg.length)
+    .protecting(run => obstacle is :protected and run.label == -2)
+    .clean(
+      0,
+      bridge_under: Int.max_value(),
+      may_take: (neighbor, scrap) => neighbor.label is not 1..=3
+        and obstacle.allows(neighbor, scrap),
+    )
+}
+
+const count = 100_000
+
+test "a refused break is cheap, however often its side grows" {
+  // Short gaps are all bridged before the break's first turn, and long ones one by one after it.
+  gap = Leg { label: 3, length: each(1, 2 * count) }
+  before = List.filled_by(count, index => Leg { label: if index == 0 { 0 } else { 1 + index % 2 } })
+  after =
+    List.filled_by(2 * count + 1, index => if index % 2 == 0 { Leg { label: 0 } } else { gap })
+  cleaned = bridge_around(each(Obstacle.all), before, after)
+  expect cleaned.runs.size == count + 3
+  expect cleaned.relabeled.size == count and cleaned.relabeled.all(change => change.from == 3)
+}
+
+test "refused breaks are cheap, however many of them overlap" {
+  legs = List.filled_by(2 * count, index => Leg { label: 4 + index })
+  expect bridge_around(each(Obstacle.all), legs, legs).relabeled.is_empty()
 }
