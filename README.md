@@ -69,7 +69,10 @@ careful = timeline.protecting(run => run.end == legs.size).clean(
 )
 ```
 
-With a handful of labels, cleaning n runs takes about n log n steps: bench/main.stet cleans two million noisy items in about two seconds at worst. A break that's refused is still read, so it's slower if thousands of labels recur within `bridge_under`, around a run that can't be taken.
+Cleaning n runs takes about n log n steps: bench/main.stet cleans two million noisy items in under three seconds. These can make it quadratic:
+- A `may_take` or `prefer` that reads the scrap's items, like the one above, if scraps hold many thousands of items.
+- A `may_take` that blocks a break of thousands of runs at a different run each time, as when thousands of labels recur around it and each refuses its own.
+- A `look_past` in the thousands, since each run may be tested against that many.
 
 ## What's proved
 Of finding runs:

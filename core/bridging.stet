@@ -42,18 +42,20 @@ pub fn bridge_breaks<Label: Key + Copy + Owned>(
   }
 
   var chain = Chain.new(runs), breaks = Breaks.new(runs, bridge_under)
+  var blockers = List<Size>.filled_by(runs.size, at => at)
   for at in 0..runs.size { breaks.enqueue_after(chain, at) }
 
   while breaks.queue.pop((a, b) => a < b) is some(Break { first, last, .. }) {
     decreases (chain.run_count(), breaks.queue.size)
     invariant chain.found == runs and breaks.follows(chain) and breaks.bridge_under == bridge_under
     invariant breaks.tracks_live_runs(chain) and chain.obeys(may_take)
+    invariant blockers.size == runs.size
     invariant every k, run in runs {
       if run.length >= bridge_under { chain.keeps_label(k) }
     }
 
     if not chain.slots[first].is_live or not chain.slots[last].is_live { continue }
-    if not can_bridge(chain, first, last, may_take) { continue }
+    if not can_bridge(chain, first, last, edit blockers, may_take) { continue }
     breaks.bridge(edit chain, first, last)
 
     // The joined run may be allowed to take a break that its parts weren't.
@@ -64,15 +66,22 @@ pub fn bridge_breaks<Label: Key + Copy + Owned>(
   chain
 }
 
-// A break is bridged whole or not at all, so one side or the other has to be able to take each run.
+// A break is bridged whole or not at all, so any one of its runs can block it.
+//
+// A long break can come up many times, and many can overlap. So each slot that's read on the way to
+// a blocker remembers it in blockers, where it's tried first the next time. A slot starts out with
+// itself there. That's only a guess, since the run may have gone, or may not block this break.
 fn can_bridge<Label: Equal + Copy + Owned>(
   chain: Chain<Label>,
   first: Size,
   last: Size,
+  edit blockers: List<Size>,
   may_take: pure fn(Run<Label>, Run<Label>) -> Bool,
 ) -> Bool {
   proved require first < last < chain.slots.size and chain.slots[first].is_live
   proved require chain.slots[first].run.label == chain.slots[last].run.label
+  proved require blockers.size == chain.slots.size
+  claim blockers.size == chain.slots.size
   claim if result {
     every k in chain.slots[first].next..last {
       may_have_label(chain.found[k], chain.slots[first].run.label, may_take)
@@ -81,19 +90,69 @@ fn can_bridge<Label: Equal + Copy + Owned>(
 
   claim if result { has_no_protected(chain, first, last) }
 
+  // A stale guess never keeps a break from being bridged.
+  claim result or any at in first + 1..last {
+    chain.slots[at].is_live and blocks(chain, at, first, last, may_take)
+  }
+
   slots = chain.slots[..]
   var at = slots[first].next
   while at < last {
     decreases slots.size - at
     invariant first < at <= slots.size and (at == slots.size or slots[at].is_live)
 
-    run = slots[at].run
-    if run.is_protected { return false }
-    if not may_take(slots[first].run, run) and not may_take(slots[last].run, run) { return false }
+    guess = blockers[at]
+    if at < guess < last and slots[guess].is_live and blocks(chain, guess, first, last, may_take) {
+      remember(edit blockers, chain, first, at, guess)
+      return false
+    }
+
+    if blocks(chain, at, first, last, may_take) {
+      remember(edit blockers, chain, first, at, at)
+      return false
+    }
+
     at = slots[at].next
   }
 
   true
+}
+
+// The run in slot at is protected, or neither side of the break may take it.
+fn blocks<Label: Equal + Copy + Owned>(
+  chain: Chain<Label>,
+  at: Size,
+  first: Size,
+  last: Size,
+  may_take: pure fn(Run<Label>, Run<Label>) -> Bool,
+) -> Bool {
+  proved require first < at < last < chain.slots.size
+
+  slots = chain.slots[..]
+  run = slots[at].run
+  run.is_protected or not (may_take(slots[first].run, run) or may_take(slots[last].run, run))
+}
+
+// Notes the blocker in each live slot between first and end.
+fn remember<Label: Equal + Copy + Owned>(
+  edit blockers: List<Size>,
+  chain: Chain<Label>,
+  first: Size,
+  end: Size,
+  blocker: Size,
+) {
+  proved require first < end < chain.slots.size and chain.slots[first].is_live
+  proved require blockers.size == chain.slots.size
+  claim blockers.size == chain.slots.size
+
+  var at = chain.slots[first].next
+  while at < end {
+    decreases chain.slots.size - at
+    invariant at <= chain.slots.size and (at == chain.slots.size or chain.slots[at].is_live)
+
+    blockers[at] = blocker
+    at = chain.slots[at].next
+  }
 }
 
 fn Breaks.new<Label: Key + Copy + Owned>(

@@ -67,7 +67,8 @@ test "a refused break is cheap, however often its side grows" {
   expect cleaned.relabeled.size == count and cleaned.relabeled.all(change => change.from == 3)
 }
 
-test "refused breaks are cheap, however many of them overlap" {
+// If they were blocked by different runs, each would have to be read to find its own.
+test "breaks that one run blocks are cheap, however many of them overlap" {
   legs = List.filled_by(2 * count, index => Leg { label: 4 + index })
-  expect bridge_around(each(Obstacle.all), legs, legs).relabeled.is_empty()
+  expect bridge_around(each(:protected, :refused_by_all), legs, legs).relabeled.is_empty()
 }
