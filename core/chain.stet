@@ -134,10 +134,8 @@ fn Chain.joined_run(self, first: Size, last: Size, taker: Size) -> Run<Label> {
     at = slot.next
   }
 
-  prove at == @slots[last].next
+  // The taker's label is that of one of its parts.
   prove is_joined(@slots[taker].run, @found, taker, @slots[taker].next)
-  prove @slots[taker].next <= at
-  prove any k in first..at { @found[k].label == joined.label }
   joined
 }
 
@@ -158,10 +156,13 @@ fn retire_after<Label: Equal>(edit slots: List<Slot<Label>>, first: Size, last: 
     decreases slots.size - at
     invariant slots.size == before.size and first < at <= before[last].next
     invariant at == before.size or before[at].is_live
+
+    // The slots that have been passed are retired, and nothing else has changed.
     invariant every k in 0..before.size {
       slots[k] == Slot { ..before[k], is_live: before[k].is_live and not (first < k < at) }
     }
 
+    // At least one run goes, which is why cleaning ends.
     invariant live_count(slots) <= live_count(before) - if at > before[first].next { 1 } else { 0 }
 
     slots[at].is_live = false

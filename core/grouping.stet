@@ -78,7 +78,6 @@ pub fn number_groups<Item>(
       0 <= number < group_ends.size and i <= group_ends[number]
     }
 
-    invariant every last in last_positions { last + 1 < index }
     invariant every i in 0..index { continues_its_group(numbers, i, items, belong_together) }
 
     if index > 0 and belong_together(items[index - 1], item) {

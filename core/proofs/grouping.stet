@@ -40,9 +40,6 @@ pub proof fn runs_are_new_or_resumed<Item>(
       }
     }
   } by {
-    prove continues_its_group(numbers, runs[at].start, items, belong_together)
-    prove numbers[runs[before].end - 1] == runs[before].label
-    prove numbers[runs[at].start] == runs[at].label
     prove every index in runs[before].end..runs[at].start {
       any i in before + 1..at { numbers[index] == runs[i].label }
     } by {

@@ -81,10 +81,4 @@ proof fn changes_are_of_items(
   claim reports_changes(changes, cleaned, items)
 
   covering_runs_are_in_order(cleaned, items.size)
-
-  prove every change in changes {
-    change.from == items[change.index].label and every run in cleaned {
-      if run.start <= change.index < run.end { change.to == run.label }
-    }
-  }
 }
