@@ -1,9 +1,10 @@
 # Notes
 
 ## Open questions about the spec
+- Which of two overlapping breaks should be bridged? Taken as the shorter, however short its sides. So noise can be joined into a run that chops a long one in two: with a minimum of 3, `ddddwwdwdddd` keeps a walk of 4, though `ddddwdwwdddd` is all driving. The alternative is to bridge first between the longer sides, or only beside a run that reaches the minimum.
 - How short is a "short break"? The spec gives only the minimum, so by default a break is bridged if it's under that. `bridge_under` sets another limit.
 - Can a break be several runs? Taken as yes, measured by their total length.
-- Runs from a neighbor test have no labels, so which of them match? Taken as those where the end of one and the start of the other pass the test.
+- Runs from a neighbor test have no labels, so which of them match? Taken as those where the end of one and the start of the other pass the test, if no run between them has already picked up from the first.
 - Who is "allowed to take" a run? The caller decides, about the runs as they stand. So an item can reach, in two allowed steps, a label that would have been refused in one. README.md shows how to rule that out.
 - Which are the "longest streaks"? Taken as the longest run of each label, after cleaning.
 

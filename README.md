@@ -51,6 +51,8 @@ With `by_neighbors`, a run that picks up where an earlier one left off gets that
 1. It bridges each short *break*, which is all that lies between two runs with the same label.
 2. It folds each *scrap*, a run that's still shorter than `minimum`, into a neighbor.
 
+Bridging doesn't weigh the two sides of a break, so two blips close together can join into a run that's long enough to keep. With a minimum of 3, `ddddwwdwdddd` becomes `dddd wwww dddd`. To stop that, have `may_take` ask for `neighbor.length >= 3`.
+
 | Option | Default | Meaning |
 |-|-|-|
 | `bridge_under` | the minimum | A break shorter than this is bridged. Pass 0 to bridge nothing, or a minimum of 0 to bridge and do no more. |
@@ -92,13 +94,15 @@ Of cleaning:
 
 Grouping, protecting and cleaning never panic, unless your closure does or memory runs out, and cleaning always ends.
 
-**Where the proofs stop.** They're checked for Int labels, with closures that look up their answers in arbitrary tables. proved.stet does that, and follows the items all the way from grouping to the cleaned result. `stet prove` also checks the demo by itself, and notes that its default `may_take` makes three claims empty, and that it doesn't build two invariants of `by_neighbors`. `stet prove proved.stet` proves all five.
+**Where the proofs stop.** They're checked for Int labels, with closures that look up their answers in arbitrary tables. proved.stet does that, and follows the items all the way from grouping to the cleaned result. It also checks Texts and nested labels, with the default options. `stet prove` checks the demo by itself too, and notes that its default `may_take` makes three claims empty, and that it doesn't build the invariants of `by_neighbors`. `stet prove proved.stet` proves those.
+
+Your own release proves some of the claims again, for your labels. If you change a proof in core/, run slow/release_every_kind_of_label.sh to see that users can still release.
 
 **Only tested,** mostly against slow, plain models:
-- Which breaks are bridged, and that none is left that could be. The proofs would allow bridging nothing.
+- Which breaks are bridged, and that none that could be is left when absorbing starts. The proofs would allow bridging nothing.
 - Which short runs are joined: the shortest-first order, the choice of neighbor, and that a run which grows to the minimum is then kept.
 - That `may_take` is asked about the actual neighbor and scrap, which matters if your rule looks at their lengths or positions.
 - The exact numbers that `by_neighbors` gives: that a run does pick up the nearest match, and only within `look_past`.
 - Which item a `BadLength` names, and that a long list takes nowhere near quadratic time.
 
-**Checked at run time:** `run.items` panics if it's given too short a list.
+**Checked at run time:** `run.items` panics if it's given too short a list, and so does passing a negative `minimum`, `bridge_under` or `look_past`.

@@ -66,3 +66,10 @@ test "a spike is bridged in readings that were grouped by a neighbor test" {
   cleaned = streaks.by_neighbors(readings, (a, b) => (a - b).abs() <= 2, _ => 1).clean(3)
   expect cleaned.runs.map(run => (run.start, run.end)) == [(0, 5), (5, 8)]
 }
+
+test "two blips can be joined into a run, unless may_take asks for a long neighbor" {
+  day = timeline("ddddwwdwdddd")
+  expect spelled(day.clean(3)) == "dddd wwww dddd"
+  expect spelled(day.clean(3, may_take: (neighbor, _) => neighbor.length >= 3)) == "dddddddddddd"
+  expect spelled(timeline("ddddwdwwdddd").clean(3)) == "dddddddddddd"
+}
