@@ -18,7 +18,7 @@
 7. A run's length is the sum of its items' lengths, and no run of a label is longer than that label's longest streak.
 8. Cleaning invents nothing: a cleaned run's label comes from one of its own items, and it's protected only if one of its parts was.
 9. No item gets a label unless a run with that label was allowed to take it.
-10. With a neighbor test, the two sides of a break pass the test: each run does with the last one before it that has its number.
+10. With a neighbor test, each run that's found passes the test with the last one before it that has its number.
 
 ## Other rules
 - In a tie, the earlier wins: of two scraps, two neighbors or two streaks. Of two equally long breaks, it's the one that ends first.
