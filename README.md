@@ -51,7 +51,9 @@ With `by_neighbors`, a run that picks up where an earlier one left off gets that
 1. It bridges each short *break*, which is all that lies between two runs with the same label.
 2. It folds each *scrap*, a run that's still shorter than `minimum`, into a neighbor.
 
-Bridging doesn't weigh the two sides of a break, so two blips close together can join into a run that's long enough to keep. With a minimum of 3, `ddddwwdwdddd` becomes `dddd wwww dddd`. To stop that, have `may_take` ask for `neighbor.length >= 3`, though a list with no run that long is then left as it is.
+Of equally long breaks, the one whose two *sides*, the matching runs, have the greater total length goes first. So with a minimum of 3, `ddddwwdwdddd` is one drive. A side counts at the length that it has by then, and if the totals are equal too, the break that ends first goes first.
+
+Long sides never outrank a shorter break, so two blips close together can still join into a run that's long enough to keep. With a minimum of 3, `ddddwwdwwdddd` becomes `dddd wwwww dddd`. To stop that, have `may_take` ask for `neighbor.length >= 3`, though a list with no run that long is then left as it is.
 
 | Option | Default | Meaning |
 |-|-|-|

@@ -120,7 +120,8 @@ pub data Cleaned<Label> {
 }
 
 // Bridges the short breaks between runs with the same label, and then folds each run that's still
-// shorter than minimum into a neighbor. Both go shortest first.
+// shorter than minimum into a neighbor. Both go shortest first. Of equally long breaks, the one
+// whose two sides have the greater total length goes first, and then the one that ends first.
 // - A break is bridged if it's shorter than bridge_under, which is the minimum unless you give it.
 //   Pass 0 to bridge nothing, or a minimum of 0 to absorb nothing.
 // - prefer(neighbor, scrap) gives a score. The higher neighbor takes the scrap, or the earlier

@@ -3,10 +3,14 @@
 import ./chain { Chain }
 import ./run { Length, Run, are_in_order, may_have_label, neighbors_differ, total_length }
 
-// The break between the runs in two slots. The shortest comes first, and then the first to end, so
-// a break always comes before any that it lies inside.
-type Break { length: Length, last: Size, first: Size }
-Break is Ordered
+// The break between the runs in two slots, as it was when it was queued. Those runs are its sides,
+// and sides is their total length.
+type Break { length: Length, sides: Length, first: Size, last: Size }
+
+// The shortest goes first, then the one with the longer sides, and then the first to end.
+fn goes_before(a: Break, b: Break) -> Bool {
+  (a.length, b.sides, a.last) < (b.length, a.sides, b.last)
+}
 
 // The slots of the nearest runs, on each side of a run, that have its label.
 type Matches { earlier: Size?, later: Size? }
@@ -43,9 +47,10 @@ pub fn bridge_breaks<Label: Key + Copy + Owned>(
 
   var chain = Chain.new(runs), breaks = Breaks.new(runs, bridge_under)
   var blockers = List<Size>.filled_by(runs.size, at => at)
+  var waiting = Map<Size, List<Break>>()  // The breaks that were refused, by their blockers' slots.
   for at in 0..runs.size { breaks.enqueue_after(chain, at) }
 
-  while breaks.queue.pop((a, b) => a < b) is some(Break { first, last, .. }) {
+  while breaks.queue.pop(goes_before) is some(next) {
     decreases (chain.run_count(), breaks.queue.size)
     invariant chain.found == runs and breaks.follows(chain) and breaks.bridge_under == bridge_under
     invariant breaks.tracks_live_runs(chain) and chain.obeys(may_take)
@@ -54,16 +59,69 @@ pub fn bridge_breaks<Label: Key + Copy + Owned>(
       if run.length >= bridge_under { chain.keeps_label(k) }
     }
 
-    if not chain.slots[first].is_live or not chain.slots[last].is_live { continue }
-    if not can_bridge(chain, first, last, edit blockers, may_take) { continue }
+    if not is_current(chain, next) { continue }
+    Break { first, last, .. } = next
+    if find_blocker(chain, first, last, edit blockers, may_take) is some(blocker) {
+      waiting.get_or_insert(blocker, []).push(next)
+      continue
+    }
+
+    woken = wake(edit waiting, chain, first, last)
     breaks.bridge(edit chain, first, last)
 
-    // The joined run may be allowed to take a break that its parts weren't.
+    // The joined run makes the sides of two breaks longer, and may be allowed to take one that its
+    // parts weren't.
     breaks.enqueue_after(chain, first)
     if breaks.matches[first].earlier is some(earlier) { breaks.enqueue_after(chain, earlier) }
+
+    // A break can have its turn before an equally long one inside it, which may hold its blocker.
+    for outer in woken {
+      if is_current(chain, outer) { breaks.enqueue_after(chain, outer.first) }
+    }
   }
 
   chain
+}
+
+// A break is queued again whenever a side changes, which leaves its earlier entries stale.
+fn is_current<Label: Equal + Copy + Owned>(chain: Chain<Label>, entry: Break) -> Bool {
+  proved require entry.first < entry.last < chain.slots.size
+
+  chain.slots[entry.first].is_live
+    and chain.slots[entry.last].is_live
+    and entry.sides == sides_length(chain, entry.first, entry.last)
+}
+
+fn sides_length<Label: Equal + Copy + Owned>(
+  chain: Chain<Label>,
+  first: Size,
+  last: Size,
+) -> Length {
+  proved require first < last < chain.slots.size
+  proved require chain.slots[first].is_live and chain.slots[last].is_live
+
+  chain.slots[first].run.length + chain.slots[last].run.length
+}
+
+// Removes and returns the breaks that are waiting on the runs in first..=last.
+fn wake<Label: Equal + Copy + Owned>(
+  edit waiting: Map<Size, List<Break>>,
+  chain: Chain<Label>,
+  first: Size,
+  last: Size,
+) -> Set<Break> {
+  proved require first < last < chain.slots.size and chain.slots[first].is_live
+
+  var woken = Set<Break>(), at = first
+  while at <= last {
+    decreases chain.slots.size - at
+    invariant at <= chain.slots.size and (at == chain.slots.size or chain.slots[at].is_live)
+
+    if waiting.swap_remove(at) is some(refused) { woken.extend(refused) }
+    at = chain.slots[at].next
+  }
+
+  woken
 }
 
 // A break is bridged whole or not at all, so any one of its runs can block it.
@@ -71,28 +129,28 @@ pub fn bridge_breaks<Label: Key + Copy + Owned>(
 // A long break can come up many times, and many can overlap. So each slot that's read on the way to
 // a blocker remembers it in blockers, where it's tried first the next time. A slot starts out with
 // itself there. That's only a guess, since the run may have gone, or may not block this break.
-fn can_bridge<Label: Equal + Copy + Owned>(
+fn find_blocker<Label: Equal + Copy + Owned>(
   chain: Chain<Label>,
   first: Size,
   last: Size,
   edit blockers: List<Size>,
   may_take: pure fn(Run<Label>, Run<Label>) -> Bool,
-) -> Bool {
+) -> Size? {
   proved require first < last < chain.slots.size and chain.slots[first].is_live
   proved require chain.slots[first].run.label == chain.slots[last].run.label
   proved require blockers.size == chain.slots.size
   claim blockers.size == chain.slots.size
-  claim if result {
+  claim if result is none {
     every k in chain.slots[first].next..last {
       may_have_label(chain.found[k], chain.slots[first].run.label, may_take)
     }
   }
 
-  claim if result { has_no_protected(chain, first, last) }
+  claim if result is none { has_no_protected(chain, first, last) }
 
   // A stale guess never keeps a break from being bridged.
-  claim result or any at in first + 1..last {
-    chain.slots[at].is_live and blocks(chain, at, first, last, may_take)
+  claim if result is some(at) {
+    first < at < last and chain.slots[at].is_live and blocks(chain, at, first, last, may_take)
   }
 
   slots = chain.slots[..]
@@ -104,18 +162,18 @@ fn can_bridge<Label: Equal + Copy + Owned>(
     guess = blockers[at]
     if at < guess < last and slots[guess].is_live and blocks(chain, guess, first, last, may_take) {
       remember(edit blockers, chain, first, at, guess)
-      return false
+      return guess
     }
 
     if blocks(chain, at, first, last, may_take) {
       remember(edit blockers, chain, first, at, at)
-      return false
+      return at
     }
 
     at = slots[at].next
   }
 
-  true
+  none
 }
 
 // The run in slot at is protected, or neither side of the break may take it.
@@ -199,7 +257,8 @@ fn Breaks.enqueue_after(edit self, chain: Chain<Label>, first: Size) {
 
   last = @matches[first].later else return
   length = @offsets[last] - @offsets[chain.slots[first].next]
-  if length < @bridge_under { @queue.push(Break { length, last, first }, (a, b) => a < b) }
+  if length >= @bridge_under { return }
+  @queue.push(Break { length, sides: sides_length(chain, first, last), first, last }, goes_before)
 }
 
 // Joins the two sides of a break, and all that's between them.

@@ -10,7 +10,7 @@ type Limit = Int where 0 <= it <= 12
 data Item { label: Label, length: Small, is_protected: Bool }
 
 type Preference = longer | earlier | later | nearest_label
-type Permission = anyone | higher_label | longer_run | arbitrary
+type Permission = anyone | higher_label | longer_run | arbitrary | all_but_next_label
 
 data Rules { minimum: Limit, bridge_under: Limit?, preference: Preference, permission: Permission }
 
@@ -29,6 +29,7 @@ fn Rules.may_take(self, neighbor: Run<Label>, scrap: Run<Label>) -> Bool {
     :higher_label => neighbor.label > scrap.label
     :longer_run => neighbor.length > scrap.length
     :arbitrary => (neighbor.start + neighbor.end + scrap.length) % 3 != 0
+    :all_but_next_label => scrap.label != (neighbor.label + 1) % 4
   }
 }
 
@@ -44,8 +45,8 @@ fn plain_runs(items: [Item]) -> List<Run<Label>> {
   runs
 }
 
-// A change that the rules allow: the items start..end get this label.
-data Move { start: Size, end: Size, length: Int, label: Label }
+// A change that the rules allow: the items start..end get this label. Only a bridge has sides.
+data Move { start: Size, end: Size, length: Int, sides: Int = 0, label: Label }
 
 fn allowed_bridges(runs: [Run<Label>], rules: Rules) -> List<Move> {
   var moves = List<Move>()
@@ -57,7 +58,8 @@ fn allowed_bridges(runs: [Run<Label>], rules: Rules) -> List<Move> {
     if length >= (rules.bridge_under else rules.minimum) { continue }
     if between.any(run => run.is_protected) { continue }
     if between.all(run => rules.may_take(before, run) or rules.may_take(after, run)) {
-      moves.push(Move { start: before.end, end: after.start, length, label: after.label })
+      sides = before.length + after.length
+      moves.push(Move { start: before.end, end: after.start, length, sides, label: after.label })
     }
   }
 
@@ -75,7 +77,8 @@ fn allowed_absorptions(runs: [Run<Label>], rules: Rules) -> List<Move> {
 }
 
 fn make_moves(edit items: List<Item>, allowed: fn([Run<Label>]) -> List<Move>) {
-  while allowed(plain_runs(items)).min_by(move => (move.length, move.end)) is some(move) {
+  while allowed(plain_runs(items)).min_by(move => (move.length, -move.sides, move.end))
+      is some(move) {
     for index in move.start..move.end { items[index].label = move.label }
   }
 }
@@ -134,7 +137,27 @@ test "it agrees with the model on long, noisy lists" {
       minimum: rng.below(13),
       bridge_under: if rng.below(3) == 0 { none } else { rng.below(13) },
       preference: Preference.all[rng.below(4)],
-      permission: Permission.all[rng.below(4)],
+      permission: Permission.all[rng.below(Permission.all.size)],
+    })
+  }
+}
+
+// A break can only lie inside an equally long one if the runs around it have no length.
+test "it agrees with the model on lists in which most items have no length" {
+  var rng = random.new(11)
+  permission = each(Permission.all)
+  for _ in 0..1000 {
+    items = List.filled_by(rng.below(24), _ => Item {
+      label: rng.below(4),
+      length: if rng.below(5) == 0 { 1 + rng.below(2) } else { 0 },
+      is_protected: rng.below(40) == 0,
+    })
+
+    compare(items, Rules {
+      minimum: 0,
+      bridge_under: rng.below(4),
+      preference: :longer,
+      permission,
     })
   }
 }
