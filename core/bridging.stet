@@ -61,7 +61,8 @@ pub fn bridge_breaks<Label: Key + Copy + Owned>(
 
     if not is_current(chain, next) { continue }
     Break { first, last, .. } = next
-    if find_blocker(chain, first, last, edit blockers, may_take) is some(blocker) {
+    start = chain.slots[first].next
+    if find_blocker(chain, first, last, start, edit blockers, may_take) is some(blocker) {
       waiting.get_or_insert(blocker, []).push(next)
       continue
     }
@@ -75,8 +76,14 @@ pub fn bridge_breaks<Label: Key + Copy + Owned>(
     if breaks.matches[first].earlier is some(earlier) { breaks.enqueue_after(chain, earlier) }
 
     // A break can have its turn before an equally long one inside it, which may hold its blocker.
+    // That can happen many times over, so it's read on from the joined run, and only gets another
+    // turn once the rest of it is clear.
     for outer in woken {
-      if is_current(chain, outer) { breaks.enqueue_after(chain, outer.first) }
+      if not is_current(chain, outer) { continue }
+      match find_blocker(chain, outer.first, outer.last, first, edit blockers, may_take) {
+        some(blocker) => waiting.get_or_insert(blocker, []).push(outer)
+        none => breaks.enqueue_after(chain, outer.first)
+      }
     }
   }
 
@@ -124,7 +131,8 @@ fn wake<Label: Equal + Copy + Owned>(
   woken
 }
 
-// A break is bridged whole or not at all, so any one of its runs can block it.
+// A break is bridged whole or not at all, so any one of its runs can block it. This looks for
+// one from slot start on.
 //
 // A long break can come up many times, and many can overlap. So each slot that's read on the way to
 // a blocker remembers it in blockers, where it's tried first the next time. A slot starts out with
@@ -133,20 +141,21 @@ fn find_blocker<Label: Equal + Copy + Owned>(
   chain: Chain<Label>,
   first: Size,
   last: Size,
+  start: Size,
   edit blockers: List<Size>,
   may_take: pure fn(Run<Label>, Run<Label>) -> Bool,
 ) -> Size? {
-  proved require first < last < chain.slots.size and chain.slots[first].is_live
+  proved require first < start <= last < chain.slots.size and chain.slots[start].is_live
   proved require chain.slots[first].run.label == chain.slots[last].run.label
   proved require blockers.size == chain.slots.size
   claim blockers.size == chain.slots.size
   claim if result is none {
-    every k in chain.slots[first].next..last {
+    every k in start..last {
       may_have_label(chain.found[k], chain.slots[first].run.label, may_take)
     }
   }
 
-  claim if result is none { has_no_protected(chain, first, last) }
+  claim if result is none { has_no_protected(chain, start - 1, last) }
 
   // A stale guess never keeps a break from being bridged.
   claim if result is some(at) {
@@ -154,19 +163,19 @@ fn find_blocker<Label: Equal + Copy + Owned>(
   }
 
   slots = chain.slots[..]
-  var at = slots[first].next
+  var at = start
   while at < last {
     decreases slots.size - at
-    invariant first < at <= slots.size and (at == slots.size or slots[at].is_live)
+    invariant start <= at <= slots.size and (at == slots.size or slots[at].is_live)
 
     guess = blockers[at]
     if at < guess < last and slots[guess].is_live and blocks(chain, guess, first, last, may_take) {
-      remember(edit blockers, chain, first, at, guess)
+      remember(edit blockers, chain, start, at, guess)
       return guess
     }
 
     if blocks(chain, at, first, last, may_take) {
-      remember(edit blockers, chain, first, at, at)
+      remember(edit blockers, chain, start, at, at)
       return at
     }
 
@@ -191,19 +200,19 @@ fn blocks<Label: Equal + Copy + Owned>(
   run.is_protected or not (may_take(slots[first].run, run) or may_take(slots[last].run, run))
 }
 
-// Notes the blocker in each live slot between first and end.
+// Notes the blocker in each live slot in start..end.
 fn remember<Label: Equal + Copy + Owned>(
   edit blockers: List<Size>,
   chain: Chain<Label>,
-  first: Size,
+  start: Size,
   end: Size,
   blocker: Size,
 ) {
-  proved require first < end < chain.slots.size and chain.slots[first].is_live
+  proved require start <= end < chain.slots.size and chain.slots[start].is_live
   proved require blockers.size == chain.slots.size
   claim blockers.size == chain.slots.size
 
-  var at = chain.slots[first].next
+  var at = start
   while at < end {
     decreases chain.slots.size - at
     invariant at <= chain.slots.size and (at == chain.slots.size or chain.slots[at].is_live)

@@ -72,3 +72,21 @@ test "breaks that one run blocks are cheap, however many of them overlap" {
   legs = List.filled_by(2 * count, index => Leg { label: 4 + index })
   expect bridge_around(each(:protected, :refused_by_all), legs, legs).relabeled.is_empty()
 }
+
+// Each s blocks the outer break until the inner one around it is bridged, and those go one by one.
+test "a break that waits for thousands of equally long ones inside it is cheap" {
+  inside = List.filled_by(3 * count, index => Leg {
+    label: if index % 3 == 1 { -1 } else { 1 + index / 3 },
+    length: 0,
+  })
+
+  legs = [Leg { label: 0 }] + inside + [Leg { label: 0 }]
+  cleaned = streaks
+    .by_key(legs, leg => leg.label, leg => leg.length)
+    .clean(
+      0,
+      bridge_under: 1,
+      may_take: (side, scrap) => side.label >= 0 and (side.label, scrap.label) != (0, -1),
+    )
+  expect cleaned.runs.map(run => (run.label, run.length)) == [(0, 2)]
+}
