@@ -27,4 +27,14 @@ fn main() {
     found = streaks.by_key(noise, label => label, _ => 1)
     found.clean(item_count, may_take: (_, scrap) => scrap.label != 0)
   })
+
+  time("only long runs may take", () => {
+    found = streaks.by_key(noise, label => label, _ => 1)
+    found.clean(10, may_take: (neighbor, _) => neighbor.length >= 10)
+  })
+
+  time("one label is protected", () => {
+    found = streaks.by_key(noise, label => label, _ => 1)
+    found.protecting(run => run.label == 0).clean(10)
+  })
 }

@@ -9,7 +9,9 @@ type Break { length: Length, sides: Length, first: Size, last: Size }
 
 // The shortest goes first, then the one with the longer sides, and then the first to end.
 fn goes_before(a: Break, b: Break) -> Bool {
-  (a.length, b.sides, a.last) < (b.length, a.sides, b.last)
+  if a.length != b.length { return a.length < b.length }
+  if a.sides != b.sides { return a.sides > b.sides }
+  a.last < b.last
 }
 
 // The slots of the nearest runs, on each side of a run, that have its label.
@@ -63,7 +65,8 @@ pub fn bridge_breaks<Label: Key + Copy + Owned>(
     Break { first, last, .. } = next
     start = chain.slots[first].next
     if find_blocker(chain, first, last, start, edit blockers, may_take) is some(blocker) {
-      waiting.get_or_insert(blocker, []).push(next)
+      // Only a break that starts with a run of no length can have an equally long one inside it.
+      if chain.slots[start].run.length == 0 { waiting.get_or_insert(blocker, []).push(next) }
       continue
     }
 
