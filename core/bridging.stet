@@ -56,7 +56,7 @@ pub fn bridge_breaks<Label: Key + Copy + Owned>(
     decreases (chain.run_count(), breaks.queue.size)
     invariant chain.found == runs and breaks.follows(chain) and breaks.bridge_under == bridge_under
     invariant breaks.tracks_live_runs(chain) and chain.obeys(may_take)
-    invariant blockers.size == runs.size
+    invariant blockers.size == runs.size and holds_breaks(waiting, runs)
     invariant every k, run in runs {
       if run.length >= bridge_under { chain.keeps_label(k) }
     }
@@ -79,15 +79,7 @@ pub fn bridge_breaks<Label: Key + Copy + Owned>(
     if breaks.matches[first].earlier is some(earlier) { breaks.enqueue_after(chain, earlier) }
 
     // A break can have its turn before an equally long one inside it, which may hold its blocker.
-    // That can happen many times over, so it's read on from the joined run, and only gets another
-    // turn once the rest of it is clear.
-    for outer in woken {
-      if not is_current(chain, outer) { continue }
-      match find_blocker(chain, outer.first, outer.last, first, edit blockers, may_take) {
-        some(blocker) => waiting.get_or_insert(blocker, []).push(outer)
-        none => breaks.enqueue_after(chain, outer.first)
-      }
-    }
+    breaks.retry(chain, woken, first, edit waiting, edit blockers, may_take)
   }
 
   chain
@@ -99,39 +91,36 @@ fn is_current<Label: Equal + Copy + Owned>(chain: Chain<Label>, entry: Break) ->
 
   chain.slots[entry.first].is_live
     and chain.slots[entry.last].is_live
-    and entry.sides == sides_length(chain, entry.first, entry.last)
+    and entry.sides == chain.length_of_both(entry.first, entry.last)
 }
 
-fn sides_length<Label: Equal + Copy + Owned>(
-  chain: Chain<Label>,
-  first: Size,
-  last: Size,
-) -> Length {
-  proved require first < last < chain.slots.size
-  proved require chain.slots[first].is_live and chain.slots[last].is_live
-
-  chain.slots[first].run.length + chain.slots[last].run.length
-}
-
-// Removes and returns the breaks that are waiting on the runs in first..=last.
+// Removes the breaks that are waiting on the runs in first..=last, and returns those that lie
+// around them all, once each. Joining those runs ends the others.
 fn wake<Label: Equal + Copy + Owned>(
   edit waiting: Map<Size, List<Break>>,
   chain: Chain<Label>,
   first: Size,
   last: Size,
-) -> Set<Break> {
+) -> List<Break> {
   proved require first < last < chain.slots.size and chain.slots[first].is_live
+  proved require holds_breaks(waiting, chain.found)
+  claim holds_breaks(waiting, chain.found)
+  claim every outer in result {
+    is_match(chain.found, outer.first, outer.last) and outer.first < first < outer.last
+  }
 
   var woken = Set<Break>(), at = first
   while at <= last {
     decreases chain.slots.size - at
     invariant at <= chain.slots.size and (at == chain.slots.size or chain.slots[at].is_live)
+    invariant holds_breaks(waiting, chain.found)
+    invariant every outer in woken { is_match(chain.found, outer.first, outer.last) }
 
     if waiting.swap_remove(at) is some(refused) { woken.extend(refused) }
     at = chain.slots[at].next
   }
 
-  woken
+  woken.keys().filter(outer => outer.first < first and last < outer.last)
 }
 
 // A break is bridged whole or not at all, so any one of its runs can block it. This looks for
@@ -270,7 +259,42 @@ fn Breaks.enqueue_after(edit self, chain: Chain<Label>, first: Size) {
   last = @matches[first].later else return
   length = @offsets[last] - @offsets[chain.slots[first].next]
   if length >= @bridge_under { return }
-  @queue.push(Break { length, sides: sides_length(chain, first, last), first, last }, goes_before)
+  @queue.push(Break { length, sides: chain.length_of_both(first, last), first, last }, goes_before)
+}
+
+// Looks again at breaks whose blockers are now part of the run in slot joined. That can happen to a
+// break many times over, so it's read on from there, and is only queued once the rest of it is
+// clear.
+fn Breaks.retry(
+  edit self,
+  chain: Chain<Label>,
+  woken: [Break],
+  joined: Size,
+  edit waiting: Map<Size, List<Break>>,
+  edit blockers: List<Size>,
+  may_take: pure fn(Run<Label>, Run<Label>) -> Bool,
+) {
+  proved require @follows(chain) and @tracks_live_runs(chain)
+  proved require joined < chain.slots.size and chain.slots[joined].is_live
+  proved require every outer in woken {
+    is_match(chain.found, outer.first, outer.last) and outer.first < joined < outer.last
+  }
+
+  proved require blockers.size == chain.slots.size and holds_breaks(waiting, chain.found)
+  claim blockers.size == chain.slots.size and holds_breaks(waiting, chain.found)
+  claim @found == old @found and @bridge_under == old @bridge_under
+  claim @is_tracked == old @is_tracked
+
+  for outer in woken {
+    invariant blockers.size == chain.slots.size and holds_breaks(waiting, chain.found)
+    invariant @found == old @found and @is_tracked == old @is_tracked
+
+    if not is_current(chain, outer) { continue }
+    match find_blocker(chain, outer.first, outer.last, joined, edit blockers, may_take) {
+      some(blocker) => waiting.get_or_insert(blocker, []).push(outer)
+      none => @enqueue_after(chain, outer.first)
+    }
+  }
 }
 
 // Joins the two sides of a break, and all that's between them.
@@ -389,6 +413,12 @@ spec fn are_mutual(matches: [Matches], is_tracked: [Bool]) -> Bool {
           slot < matches.size and is_tracked[slot] and matches[slot].earlier == at
         })
     }
+  }
+}
+
+spec fn holds_breaks<Label: Equal>(waiting: Map<Size, List<Break>>, runs: [Run<Label>]) -> Bool {
+  every _, refused in waiting {
+    every entry in refused { is_match(runs, entry.first, entry.last) }
   }
 }
 

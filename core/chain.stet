@@ -4,7 +4,7 @@
 // and the others are retired. So slots are always in the order of their runs.
 
 import ./run {
-  Run, are_in_order, covers, is_joined, joins_whole_runs, keeps_protected, may_have_label,
+  Length, Run, are_in_order, covers, is_joined, joins_whole_runs, keeps_protected, may_have_label,
   neighbors_differ, parts_add_up, total_length,
 }
 
@@ -57,6 +57,14 @@ pub fn Chain.after(self, at: Size) -> Size? {
 
   next = @slots[at].next
   if next < @slots.size { next } else { none }
+}
+
+// The total length of the runs in two live slots.
+pub fn Chain.length_of_both(self, first: Size, last: Size) -> Length {
+  proved require first < last < @slots.size and @slots[first].is_live and @slots[last].is_live
+
+  proof @two_runs_fit(first, last)
+  @slots[first].run.length + @slots[last].run.length
 }
 
 // Makes one run of those in the live slots first..=last, with the label of the one in slot taker.
@@ -304,4 +312,16 @@ pub proof fn Chain.parts_lie_within(self, at: Size) {
     run = @slots[at].run
     run.start <= @found[k].start and @found[k].end <= run.end and @found[k].length <= run.length
   }
+}
+
+// Two runs are separate parts of the total, so their sum can't overflow.
+proof fn Chain.two_runs_fit(self, first: Size, last: Size) {
+  require first < last < @slots.size and @slots[first].is_live and @slots[last].is_live
+  claim @slots[first].run.length + @slots[last].run.length <= Int.max_value()
+
+  prove is_joined(@slots[first].run, @found, first, @slots[first].next)
+  prove is_joined(@slots[last].run, @found, last, @slots[last].next)
+
+  parts_add_up(@found, first, @slots[first].next, last)
+  parts_add_up(@found, first, last, @slots[last].next)
 }
