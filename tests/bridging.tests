@@ -93,12 +93,28 @@ test "the longer sides win when one break lies inside the other" {
   expect lengths(cleaned) == [('d', 3)]
 }
 
+test "if their sides are equally long too, the inner break ends first and so goes first" {
+  day = measured("dwswd", [0, 0, 1, 0, 0])
+  cleaned = day.clean(0, bridge_under: 2, may_take: (_, scrap) => scrap.end - scrap.start == 1)
+  expect spelled(cleaned) == "d www d"
+}
+
 test "a break that was refused gets another turn when one inside it is bridged" {
   day = measured("dwswd", [1, 0, 1, 0, 1])
   cleaned = day.clean(
     0,
     bridge_under: 2,
     may_take: (side, scrap) => (side.label, scrap.label) != ('d', 's'),
+  )
+  expect lengths(cleaned) == [('d', 3)]
+}
+
+test "it gets that turn too if a side of the inner break was what blocked it" {
+  blocker = each(1, 3)
+  cleaned = measured("dwswd", [1, 0, 1, 0, 1]).clean(
+    0,
+    bridge_under: 2,
+    may_take: (_, scrap) => scrap.start != blocker or scrap.end != blocker + 1,
   )
   expect lengths(cleaned) == [('d', 3)]
 }
