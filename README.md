@@ -102,6 +102,7 @@ Your own release proves some of the claims again, for your labels. If you change
 
 **Only tested,** mostly against slow, plain models:
 - Which breaks are bridged, and that none that could be is left when absorbing starts. The proofs would allow bridging nothing.
+- The order of bridging: that a break is never bridged while a shorter one could be, or an equally long one with longer sides.
 - Which short runs are joined: the shortest-first order, the choice of neighbor, and that a run which grows to the minimum is then kept.
 - That `may_take` is asked about the actual neighbor and scrap, which matters if your rule looks at their lengths or positions.
 - The exact numbers that `by_neighbors` gives: that a run does pick up the nearest match, and only within `look_past`.
