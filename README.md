@@ -73,7 +73,7 @@ careful = timeline.protecting(run => run.end == legs.size).clean(
 )
 ```
 
-Cleaning n runs takes about n log n steps: bench/main.stet cleans two million noisy items in under three seconds. These can make it quadratic:
+Cleaning n runs takes about n log n steps: bench/main.stet cleans two million noisy items in a few seconds. These can make it quadratic:
 - A `may_take` or `prefer` that reads the scrap's items, like the one above, if scraps hold many thousands of items.
 - A `may_take` that blocks a break of thousands of runs at a different run each time, as when thousands of labels recur around it and each refuses its own.
 - A `look_past` in the thousands, since each run may be tested against that many.
