@@ -6,26 +6,32 @@ None.
 ## Rules that must always hold
 1. Joining the runs gives back my items exactly: none is lost, repeated or moved.
 2. Neighboring runs never share a label.
-3. After cleaning, no run is under the minimum, unless it's protected or no neighbor may take it.
+3. After cleaning, no run is under its own label's minimum, unless it's protected or no neighbor may take it.
 4. A protected run is never relabeled, however long the runs on either side of it.
-5. A real run is never mistaken for noise: one that's too long to be a scrap or a break keeps its label.
+5. A real run is never mistaken for noise: a found run keeps its label if it reaches its own minimum, and also either its firm length or every other label's break limit.
 6. I'm told of every item whose label changed, and of no other.
 7. A run's length is the sum of its items' lengths, and no run of a label is longer than that label's longest streak.
 8. Cleaning invents nothing: a cleaned run's label comes from one of its own items, and it's protected only if one of its parts was.
 9. No item gets a label unless a run with that label was allowed to take it.
 10. With a neighbor test, each run that's found passes the test with the last one before it that has its number.
 11. A break is never bridged while a shorter one could be, or an equally long one with longer sides.
+12. No break is bridged unless it's under its sides' break limit and those sides reach their support.
 
 ## Other rules
 - In a tie, the earlier wins: of two scraps, two neighbors or two streaks.
 - Of equally long breaks, the one whose two sides have the greater total length goes first, even if one lies inside the other. If the totals are equal too, it's the one that ends first.
 - A break's sides are its two matching runs. They're measured by length and as they stand, so one that an earlier bridge made longer counts at its new length.
-- By default a break is short if it's under the minimum. It may be several runs, and is measured by their total length.
-- A break is bridged whole or not at all. None of its runs may be protected, and for each, one side or the other must be allowed to take it.
-- A break is bridged however short its two sides are, so blips can join into a run. If `bridge_under` is above the minimum, it may hold runs that reach the minimum.
+- A break is short if it's under the break limit of its sides' label. It may be several runs, and is measured by their total length.
+- A label's minimum is its own, or else the general one. Its break limit is its own, even if the general one is 0, or else the general one, or else that label's minimum.
+- Firm length and support only stop bridges. A firm run under its minimum is still a scrap, and isn't reported as protected.
+- Every limit goes by runs as they stand. A run can grow firm, a side can grow to give support, and a scrap that's taken is judged by its taker's minimum.
+- Breaks, and then scraps, go in order of plain length across all labels, however far each is from its limit.
+- A limit can be any length, and a negative one is refused. A firm length of 0 makes every run of that label firm.
+- A break is bridged whole or not at all. None of its runs may be protected or firm, and for each, one side or the other must be allowed to take it.
+- Unless their label asks for support, a break is bridged however short its two sides are, so blips can join into a run. It may hold runs that reach their own minimums.
 - Bridging goes on until no break is left that it could bridge. It isn't tried again after absorbing.
-- A scrap can take another scrap, and is kept if that brings it to the minimum.
-- A scrap between two runs with the same label joins both, even if only one of them may take it.
+- A scrap can take another scrap, and is kept if that brings it to its minimum.
+- A scrap between two runs with the same label joins both, even if only one of them may take it, or they lack the support for a bridge.
 - A scrap or a break that was refused gets another turn when a run beside it changes, and a break also when a run inside it does.
 - `may_take` is asked about the runs as they stand. So an item can reach, in two allowed steps, a label that would have been refused in one.
 - A protected run can take in others, and the joined run is protected.
