@@ -6,6 +6,7 @@ pub module
 import ./core/absorbing
 import ./core/bridging
 import ./core/grouping
+import ./core/limits as label_limits { AllLimits }
 import ./core/report
 import ./core/run as base {
   covers, is_fully_absorbed, joins_whole_runs, keeps_long, keeps_protected, measures,
@@ -110,6 +111,9 @@ pub fn Timeline.protecting(self, should_protect: pure fn(Run<Label>) -> Bool) ->
   }
 }
 
+// One label's own limits: { minimum, bridge_under }. Each is optional.
+pub type Limits = label_limits.Limits
+
 // An item whose label changed: { index, from, to }.
 pub type Relabel<Label> = report.Relabel<Label>
 
@@ -128,26 +132,41 @@ pub data Cleaned<Label> {
 //   one in a tie. Pass longer, earlier, later or a function of your own.
 // - may_take(neighbor, scrap) says whether a neighbor is allowed to take a scrap, or a run in a
 //   break. It sees the runs as they stand, so either may hold items that began with other labels.
+// - limits gives any label limits of its own, which outrank minimum and bridge_under. If neither
+//   bridge_under is given, a label's breaks go by that label's minimum.
 pub fn Timeline.clean(
   self,
   minimum: Length,
   bridge_under: Length? = none,
   prefer: pure fn(Run<Label>, Run<Label>) -> Int = longer,
   may_take: pure fn(Run<Label>, Run<Label>) -> Bool = any_neighbor,
+  limits: Map<Label, Limits> = Map(),
 ) -> Cleaned<Label> {
+  spec given = AllLimits {
+    general_minimum: minimum,
+    general_bridge_under: bridge_under,
+    own: limits,
+  }
+
   claim terminates
   claim covers(result.runs, @item_count)
   claim neighbors_differ(result.runs)
   claim joins_whole_runs(@runs, result.runs)
-  claim is_fully_absorbed(result.runs, minimum, may_take)
+  claim is_fully_absorbed(result.runs, given, may_take)
   claim keeps_protected(@runs, result.runs)
-  claim keeps_long(@runs, result.runs, max(minimum, bridge_under else minimum))
+  claim keeps_long(@runs, result.runs, given)
   claim obeys_may_take(@runs, result.runs, may_take)
   claim report.lists_changes(result.relabeled, @runs, result.runs, @item_count)
   claim report.are_longest(result.longest, result.runs)
 
-  var chain = bridging.bridge_breaks(@runs, bridge_under else minimum, may_take)
-  absorbing.absorb_scraps(edit chain, minimum, prefer, may_take)
+  all_limits = AllLimits {
+    general_minimum: minimum,
+    general_bridge_under: bridge_under,
+    own: limits,
+  }
+
+  var chain = bridging.bridge_breaks(@runs, all_limits, may_take)
+  absorbing.absorb_scraps(edit chain, all_limits, prefer, may_take)
   runs = chain.runs()
   longest = report.longest_streaks(runs)
   relabeled = report.relabeled_items(@runs, runs, @item_count)

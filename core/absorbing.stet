@@ -1,32 +1,35 @@
-// Folds scraps, the unprotected runs that are under the minimum, into their neighbors.
+// Folds scraps, the unprotected runs that are under their label's minimum, into their neighbors.
 
 import ./chain { Chain }
+import ./limits { AllLimits }
 import ./run { Length, Run, may_have_label }
 
 // A scrap as it was when it was queued. The shortest comes first, and then the earliest.
 type Scrap { length: Length, at: Size }
 Scrap is Ordered
 
-pub fn absorb_scraps<Label: Equal + Copy + Owned>(
+pub fn absorb_scraps<Label: Key + Copy + Owned>(
   edit chain: Chain<Label>,
-  minimum: Length,
+  limits: AllLimits<Label>,
   prefer: pure fn(Run<Label>, Run<Label>) -> Int,
   may_take: pure fn(Run<Label>, Run<Label>) -> Bool,
 ) {
   claim chain.found == old chain.found
-  claim every at in 0..chain.slots.size { not can_absorb(chain, at, minimum, may_take) }
+  claim every at in 0..chain.slots.size { not can_absorb(chain, at, limits, may_take) }
   claim if (old chain).obeys(may_take) { chain.obeys(may_take) }
   claim every k, part in chain.found {
-    if part.length >= minimum and (old chain).keeps_label(k) { chain.keeps_label(k) }
+    if part.length >= limits.minimum(part.label) and (old chain).keeps_label(k) {
+      chain.keeps_label(k)
+    }
   }
 
   var queue = Heap<Scrap>()
   for at in 0..chain.slots.size {
     invariant every k in 0..at {
-      if can_absorb(chain, k, minimum, may_take) { is_queued(queue, chain, k) }
+      if can_absorb(chain, k, limits, may_take) { is_queued(queue, chain, k) }
     }
 
-    enqueue(edit queue, chain, at, minimum)
+    enqueue(edit queue, chain, at, limits)
   }
 
   while queue.pop((a, b) => a < b) is some(scrap) {
@@ -34,38 +37,47 @@ pub fn absorb_scraps<Label: Equal + Copy + Owned>(
 
     // The queue may hold stale entries, but it never lacks a scrap that could be absorbed.
     invariant every k in 0..chain.slots.size {
-      if can_absorb(chain, k, minimum, may_take) { is_queued(queue, chain, k) }
+      if can_absorb(chain, k, limits, may_take) { is_queued(queue, chain, k) }
     }
 
     invariant every queued in queue.items() { queued.at < chain.slots.size }
 
-    if scrap_at(chain, scrap.at, minimum) != scrap { continue }
+    if scrap_at(chain, scrap.at, limits) != scrap { continue }
 
     taker = choose_taker(chain, scrap.at, prefer, may_take) else continue
 
-    // No part of a scrap is longer than the scrap, so none of them reaches the minimum.
+    // No part of a scrap is longer than the scrap, so none with its label reaches its minimum.
     proof chain.parts_lie_within(scrap.at)
 
     joined = absorb(edit chain, scrap.at, taker)
 
     // The joined run may still be a scrap, and may now be allowed to take one that's beside it.
-    enqueue_around(edit queue, chain, joined, minimum)
+    enqueue_around(edit queue, chain, joined, limits)
   }
 }
 
-fn scrap_at<Label: Equal + Copy + Owned>(chain: Chain<Label>, at: Size, minimum: Length) -> Scrap? {
+fn scrap_at<Label: Key + Copy + Owned>(
+  chain: Chain<Label>,
+  at: Size,
+  limits: AllLimits<Label>,
+) -> Scrap? {
   proved require at < chain.slots.size
 
   slot = chain.slots[at]
-  if not slot.is_live or slot.run.is_protected or slot.run.length >= minimum { return none }
+  if not slot.is_live
+      or slot.run.is_protected
+      or slot.run.length >= limits.minimum(slot.run.label) {
+    return none
+  }
+
   Scrap { length: slot.run.length, at }
 }
 
-fn enqueue<Label: Equal + Copy + Owned>(
+fn enqueue<Label: Key + Copy + Owned>(
   edit queue: Heap<Scrap>,
   chain: Chain<Label>,
   at: Size,
-  minimum: Length,
+  limits: AllLimits<Label>,
 ) {
   proved require at < chain.slots.size
   claim every scrap in queue.items() {
@@ -73,16 +85,16 @@ fn enqueue<Label: Equal + Copy + Owned>(
   }
 
   claim every scrap in (old queue).items() { queue.items().has(scrap) }
-  claim if scrap_at(chain, at, minimum) is not none { is_queued(queue, chain, at) }
+  claim if scrap_at(chain, at, limits) is not none { is_queued(queue, chain, at) }
 
-  if scrap_at(chain, at, minimum) is some(scrap) { queue.push(scrap, (a, b) => a < b) }
+  if scrap_at(chain, at, limits) is some(scrap) { queue.push(scrap, (a, b) => a < b) }
 }
 
-fn enqueue_around<Label: Equal + Copy + Owned>(
+fn enqueue_around<Label: Key + Copy + Owned>(
   edit queue: Heap<Scrap>,
   chain: Chain<Label>,
   at: Size,
-  minimum: Length,
+  limits: AllLimits<Label>,
 ) {
   proved require at < chain.slots.size and chain.slots[at].is_live
   claim every scrap in queue.items() {
@@ -91,12 +103,12 @@ fn enqueue_around<Label: Equal + Copy + Owned>(
 
   claim every scrap in (old queue).items() { queue.items().has(scrap) }
   claim every k in 0..chain.slots.size {
-    is_apart(chain, k, at) or scrap_at(chain, k, minimum) is none or is_queued(queue, chain, k)
+    is_apart(chain, k, at) or scrap_at(chain, k, limits) is none or is_queued(queue, chain, k)
   }
 
-  enqueue(edit queue, chain, at, minimum)
-  if chain.before(at) is some(earlier) { enqueue(edit queue, chain, earlier, minimum) }
-  if chain.after(at) is some(later) { enqueue(edit queue, chain, later, minimum) }
+  enqueue(edit queue, chain, at, limits)
+  if chain.before(at) is some(earlier) { enqueue(edit queue, chain, earlier, limits) }
+  if chain.after(at) is some(later) { enqueue(edit queue, chain, later, limits) }
 }
 
 fn choose_taker<Label: Equal + Copy + Owned>(
@@ -160,14 +172,19 @@ fn absorb<Label: Equal + Copy + Owned>(edit chain: Chain<Label>, at: Size, taker
 }
 
 // The slot holds a scrap that one of its neighbors may take.
-spec fn can_absorb<Label: Equal + Copy + Owned>(
+spec fn can_absorb<Label: Key + Copy + Owned>(
   chain: Chain<Label>,
   at: Size,
-  minimum: Length,
+  limits: AllLimits<Label>,
   may_take: pure fn(Run<Label>, Run<Label>) -> Bool,
 ) -> Bool {
   slot = chain.slots[at]
-  if not slot.is_live or slot.run.is_protected or slot.run.length >= minimum { return false }
+  if not slot.is_live
+      or slot.run.is_protected
+      or slot.run.length >= limits.minimum(slot.run.label) {
+    return false
+  }
+
   has_taker(chain, at, may_take)
 }
 

@@ -1,6 +1,7 @@
 // Bridges breaks. A break is all that lies between a run and the next run with the same label.
 
 import ./chain { Chain }
+import ./limits { AllLimits }
 import ./run { Length, Run, are_in_order, may_have_label, neighbors_differ, total_length }
 
 // The break between the runs in two slots, as it was when it was queued. Those runs are its sides,
@@ -18,8 +19,8 @@ fn goes_before(a: Break, b: Break) -> Bool {
 type Matches { earlier: Size?, later: Size? }
 
 // Keeps track of the breaks that are short enough to bridge. Its lists are indexed by slot.
-type Breaks<Label: Equal + Copy + Owned> {
-  bridge_under: Length,
+type Breaks<Label: Key + Copy + Owned> {
+  limits: AllLimits<Label>,
   offsets: List<Length>,  // The total length of all that comes before each slot.
   matches: List<Matches>,
   queue: Heap<Break> = Heap(),
@@ -31,34 +32,34 @@ type Breaks<Label: Equal + Copy + Owned> {
   claim @matches.size == @found.size and are_matches(@matches, @found)
   claim every queued in @queue.items() {
     is_match(@found, queued.first, queued.last)
-      and holds_only_noise(@found, queued.first, queued.last, @bridge_under)
+      and holds_only_noise(@found, queued.first, queued.last, @limits)
   }
 
-// Links the runs into a chain, and bridges the breaks in it that are shorter than bridge_under.
+// Links the runs into a chain, and bridges the breaks in it that the limits allow.
 pub fn bridge_breaks<Label: Key + Copy + Owned>(
   runs: [Run<Label>],
-  bridge_under: Length,
+  limits: AllLimits<Label>,
   may_take: pure fn(Run<Label>, Run<Label>) -> Bool,
 ) -> Chain<Label> {
   proved require neighbors_differ(runs) and are_in_order(runs)
   proved require total_length(runs) <= Int.max_value()
   claim result.found == runs and result.obeys(may_take)
   claim every k, run in runs {
-    if run.length >= bridge_under { result.keeps_label(k) }
+    if limits.resists_bridges(run, runs) { result.keeps_label(k) }
   }
 
-  var chain = Chain.new(runs), breaks = Breaks.new(runs, bridge_under)
+  var chain = Chain.new(runs), breaks = Breaks.new(runs, limits)
   var blockers = List<Size>.filled_by(runs.size, at => at)
   var waiting = Map<Size, List<Break>>()  // The breaks that were refused, by their blockers' slots.
   for at in 0..runs.size { breaks.enqueue_after(chain, at) }
 
   while breaks.queue.pop(goes_before) is some(next) {
     decreases (chain.run_count(), breaks.queue.size)
-    invariant chain.found == runs and breaks.follows(chain) and breaks.bridge_under == bridge_under
+    invariant chain.found == runs and breaks.follows(chain) and identical(breaks.limits, limits)
     invariant breaks.tracks_live_runs(chain) and chain.obeys(may_take)
     invariant blockers.size == runs.size and holds_breaks(waiting, runs)
     invariant every k, run in runs {
-      if run.length >= bridge_under { chain.keeps_label(k) }
+      if limits.resists_bridges(run, runs) { chain.keeps_label(k) }
     }
 
     if not is_current(chain, next) { continue }
@@ -216,10 +217,10 @@ fn remember<Label: Equal + Copy + Owned>(
 
 fn Breaks.new<Label: Key + Copy + Owned>(
   runs: [Run<Label>],
-  bridge_under: Length,
+  limits: AllLimits<Label>,
 ) -> Breaks<Label> {
   proved require total_length(runs) <= Int.max_value()
-  claim result.found == runs and result.bridge_under == bridge_under
+  claim result.found == runs and identical(result.limits, limits)
   claim every is_tracked in result.is_tracked { is_tracked }
 
   var offsets = List<Length>(), matches = List<Matches>()
@@ -242,7 +243,7 @@ fn Breaks.new<Label: Key + Copy + Owned>(
   }
 
   Breaks {
-    bridge_under,
+    limits,
     offsets,
     matches,
     found: proof_only(runs),
@@ -253,12 +254,12 @@ fn Breaks.new<Label: Key + Copy + Owned>(
 // Queues the break that follows the run in slot first, if there is one and it's short enough.
 fn Breaks.enqueue_after(edit self, chain: Chain<Label>, first: Size) {
   proved require @follows(chain) and first < @is_tracked.size and @is_tracked[first]
-  claim @found == old @found and @bridge_under == old @bridge_under
+  claim @found == old @found and identical(@limits, old @limits)
   claim @matches == old @matches and @is_tracked == old @is_tracked
 
   last = @matches[first].later else return
   length = @offsets[last] - @offsets[chain.slots[first].next]
-  if length >= @bridge_under { return }
+  if length >= @limits.bridge_under(chain.slots[first].run.label) { return }
   @queue.push(Break { length, sides: chain.length_of_both(first, last), first, last }, goes_before)
 }
 
@@ -282,7 +283,7 @@ fn Breaks.retry(
 
   proved require blockers.size == chain.slots.size and holds_breaks(waiting, chain.found)
   claim blockers.size == chain.slots.size and holds_breaks(waiting, chain.found)
-  claim @found == old @found and @bridge_under == old @bridge_under
+  claim @found == old @found and identical(@limits, old @limits)
   claim @is_tracked == old @is_tracked
 
   for outer in woken {
@@ -300,11 +301,11 @@ fn Breaks.retry(
 // Joins the two sides of a break, and all that's between them.
 fn Breaks.bridge(edit self, edit chain: Chain<Label>, first: Size, last: Size) {
   proved require @follows(chain) and @tracks_live_runs(chain) and is_match(@found, first, last)
-  proved require holds_only_noise(@found, first, last, @bridge_under)
+  proved require holds_only_noise(@found, first, last, @limits)
   proved require chain.slots[first].is_live and chain.slots[last].is_live
   proved require has_no_protected(chain, first, last)
   claim @follows(chain) and @tracks_live_runs(chain) and chain.slots[first].is_live
-  claim @found == old @found and @bridge_under == old @bridge_under
+  claim @found == old @found and identical(@limits, old @limits)
   claim chain.run_count() < (old chain).run_count()
 
   // Only what's in the break is relabeled.
@@ -323,7 +324,7 @@ fn Breaks.bridge(edit self, edit chain: Chain<Label>, first: Size, last: Size) {
 fn Breaks.forget_between(edit self, chain: Chain<Label>, first: Size, last: Size) {
   proved require first < last < chain.slots.size and chain.slots[first].is_live
   proved require @follows(chain) and @tracks_live_runs(chain)
-  claim @found == old @found and @bridge_under == old @bridge_under
+  claim @found == old @found and identical(@limits, old @limits)
   claim every k, slot in chain.slots { @is_tracked[k] == (slot.is_live and not (first < k < last)) }
 
   var at = chain.slots[first].next
@@ -344,7 +345,7 @@ fn Breaks.forget_between(edit self, chain: Chain<Label>, first: Size, last: Size
 // Links a run's matches to each other, and no longer to it.
 fn Breaks.forget(edit self, at: Size) {
   proved require at < @is_tracked.size and @is_tracked[at]
-  claim @found == old @found and @bridge_under == old @bridge_under
+  claim @found == old @found and identical(@limits, old @limits)
   claim @is_tracked == (old @is_tracked).with_item_at(at, false)
 
   @is_tracked = proof_only(@is_tracked.with_item_at(at, false))
@@ -358,7 +359,7 @@ fn Breaks.forget(edit self, at: Size) {
 spec fn Breaks.follows(self, chain: Chain<Label>) -> Bool {
   chain.found == @found and every at, slot in chain.slots {
     slot.run.label == @found[at].label
-      and holds_only_noise(@found, at, slot.next, @bridge_under)
+      and holds_only_noise(@found, at, slot.next, @limits)
       and (slot.is_live or not @is_tracked[at])
   }
 }
@@ -379,14 +380,16 @@ spec fn has_no_protected<Label: Equal + Copy + Owned>(
 }
 
 // Giving the runs first..end the first one's label would relabel only short ones.
-spec fn holds_only_noise<Label: Equal>(
+spec fn holds_only_noise<Label: Key + Copy + Owned>(
   runs: [Run<Label>],
   first: Size,
   end: Size,
-  limit: Int,
+  limits: AllLimits<Label>,
 ) -> Bool {
   every k, run in runs {
-    if first <= k < end { run.length < limit or run.label == runs[first].label }
+    if first <= k < end {
+      run.length < limits.bridge_under(runs[first].label) or run.label == runs[first].label
+    }
   }
 }
 

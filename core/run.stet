@@ -1,3 +1,5 @@
+import ./limits { AllLimits }
+
 // Lengths are in whatever unit the caller measures in, such as items, seconds or meters.
 pub type Length = Int where it >= 0
 
@@ -87,17 +89,17 @@ pub spec fn keeps_protected<Label: Equal>(found: [Run<Label>], cleaned: [Run<Lab
   }
 }
 
-// No item of a found run that reaches the limit has another label in cleaned.
-pub spec fn keeps_long<Label: Equal>(
+// No item of a found run that can't be a scrap or lie in a bridged break has another label in
+// cleaned.
+pub spec fn keeps_long<Label: Key + Copy + Owned>(
   found: [Run<Label>],
   cleaned: [Run<Label>],
-  limit: Int,
+  limits: AllLimits<Label>,
 ) -> Bool {
   every run in cleaned {
     every part in found {
-      if part.length >= limit and part.start < run.end and run.start < part.end {
-        run.label == part.label
-      }
+      is_real = part.length >= limits.minimum(part.label) and limits.resists_bridges(part, found)
+      if is_real and part.start < run.end and run.start < part.end { run.label == part.label }
     }
   }
 }
@@ -131,14 +133,14 @@ pub spec fn may_have_label<Label: Equal>(
   }
 }
 
-// Each run that's under the minimum is protected, or has no neighbor that may take it.
-pub spec fn is_fully_absorbed<Label>(
+// Each run that's under its minimum is protected, or has no neighbor that may take it.
+pub spec fn is_fully_absorbed<Label: Key + Copy + Owned>(
   runs: [Run<Label>],
-  minimum: Int,
+  limits: AllLimits<Label>,
   may_take: pure fn(Run<Label>, Run<Label>) -> Bool,
 ) -> Bool {
   every i, run in runs {
-    if run.length < minimum and not run.is_protected {
+    if run.length < limits.minimum(run.label) and not run.is_protected {
       (i == 0 or not may_take(runs[i - 1], run))
         and (i == runs.size - 1 or not may_take(runs[i + 1], run))
     }

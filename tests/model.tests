@@ -1,7 +1,7 @@
 // Compares the package with a slow, plain version. That one keeps a label for each item, and finds
 // all the runs again after every change.
 import random
-import streaks { Relabel, Run }
+import streaks { Limits, Relabel, Run }
 
 type Label = Int where 0 <= it <= 3
 type Small = Int where 0 <= it <= 3
@@ -12,7 +12,36 @@ data Item { label: Label, length: Small, is_protected: Bool }
 type Preference = longer | earlier | later | nearest_label
 type Permission = anyone | higher_label | longer_run | arbitrary | all_but_next_label
 
-data Rules { minimum: Limit, bridge_under: Limit?, preference: Preference, permission: Permission }
+data Own { minimum: Limit? = none, bridge_under: Limit? = none }
+
+data Rules {
+  minimum: Limit,
+  bridge_under: Limit?,
+  preference: Preference,
+  permission: Permission,
+  own: [Own?; 4] = [none; 4],  // By label.
+}
+
+fn Rules.own_of(self, label: Label) -> Own { @own[label] else Own {} }
+
+fn Rules.minimum_of(self, label: Label) -> Int { @own_of(label).minimum else @minimum }
+
+fn Rules.break_limit_of(self, label: Label) -> Int {
+  if @own_of(label).bridge_under is some(limit) { return limit }
+  if @bridge_under is some(limit) { return limit }
+  @minimum_of(label)
+}
+
+// The labels' own limits, as the package takes them.
+fn Rules.limits(self) -> Map<Label, Limits> {
+  var limits = Map<Label, Limits>()
+  for label in 0..4 {
+    own = @own[label] else continue
+    limits[label] = Limits { minimum: own.minimum, bridge_under: own.bridge_under }
+  }
+
+  limits
+}
 
 fn Rules.score(self, neighbor: Run<Label>, scrap: Run<Label>) -> Int {
   match @preference {
@@ -55,7 +84,7 @@ fn allowed_bridges(runs: [Run<Label>], rules: Rules) -> List<Move> {
     before = runs[first]
     between = runs[first + 1..last]
     length = between.sum(run => Int(run.length))
-    if length >= (rules.bridge_under else rules.minimum) { continue }
+    if length >= rules.break_limit_of(after.label) { continue }
     if between.any(run => run.is_protected) { continue }
     if between.all(run => rules.may_take(before, run) or rules.may_take(after, run)) {
       sides = before.length + after.length
@@ -68,7 +97,7 @@ fn allowed_bridges(runs: [Run<Label>], rules: Rules) -> List<Move> {
 
 fn allowed_absorptions(runs: [Run<Label>], rules: Rules) -> List<Move> {
   runs.filter_map(scrap => {
-    if scrap.length >= rules.minimum or scrap.is_protected { return none }
+    if scrap.length >= rules.minimum_of(scrap.label) or scrap.is_protected { return none }
     neighbors = runs.filter(run => run.end == scrap.start or run.start == scrap.end)
     takers = neighbors.filter(run => rules.may_take(run, scrap))
     taker = try takers.min_by(run => (-rules.score(run, scrap), run.start))
@@ -92,6 +121,7 @@ fn compare(items: [Item], rules: Rules) {
       bridge_under: rules.bridge_under,
       prefer: (neighbor, scrap) => rules.score(neighbor, scrap),
       may_take: (neighbor, scrap) => rules.may_take(neighbor, scrap),
+      limits: rules.limits(),
     )
 
   var expected = copy items
@@ -113,7 +143,9 @@ fn compare(items: [Item], rules: Rules) {
 
   // Whatever the model says, no protected or long run may lose an item.
   for run in plain_runs(items) {
-    if run.is_protected or run.length >= max(rules.minimum, rules.bridge_under else 0) {
+    fits_a_break =
+      items.any(item => item.label != run.label and run.length < rules.break_limit_of(item.label))
+    if run.is_protected or (run.length >= rules.minimum_of(run.label) and not fits_a_break) {
       expect not cleaned.relabeled.any(change => run.start <= change.index < run.end)
     }
   }
@@ -159,6 +191,40 @@ test "it agrees with the model on lists in which most items have no length" {
       preference: :longer,
       permission,
     })
+  }
+}
+
+fn draw_limit(edit rng: random.Rng, most: Limit) -> Limit? {
+  if rng.below(3) == 0 { none } else { rng.below(most + 1) }
+}
+
+fn draw_own(edit rng: random.Rng, most: Limit) -> Own? {
+  if rng.below(5) == 0 { return none }
+  Own { minimum: draw_limit(edit rng, most), bridge_under: draw_limit(edit rng, most) }
+}
+
+test "it agrees with the model when labels have their own limits" {
+  var rng = random.new(14)
+  permission = each(Permission.all)
+
+  // Where most items have no length, only small limits make a difference.
+  (one_length_in, most) = each((1, 12), (4, 4))
+  for _ in 0..500 {
+    items = List.filled_by(rng.below(40), _ => Item {
+      label: rng.below(4),
+      length: if rng.below(one_length_in) == 0 { rng.below(4) } else { 0 },
+      is_protected: rng.below(40) == 0,
+    })
+
+    var rules = Rules {
+      minimum: draw_limit(edit rng, most) else 0,
+      bridge_under: draw_limit(edit rng, most),
+      preference: Preference.all[rng.below(4)],
+      permission,
+    }
+
+    for edit own in rules.own { own = draw_own(edit rng, most) }
+    compare(items, rules)
   }
 }
 

@@ -1,0 +1,34 @@
+// Works out which limits apply to a label, from its own and the general ones.
+
+import ./run { Length, Run }
+
+// One label's own limits. Any of them can be left unsaid.
+pub data Limits {
+  // A run with this label is a scrap if it's shorter than this.
+  minimum: Length? = none,
+
+  // A break between two runs with this label is short if it's under this.
+  bridge_under: Length? = none,
+}
+
+// All the limits that one cleaning goes by.
+pub data AllLimits<Label: Key + Copy + Owned> {
+  general_minimum: Length,
+  general_bridge_under: Length?,
+  own: read Map<Label, Limits>,
+}
+
+pub fn AllLimits.minimum(self, label: Label) -> Length {
+  @own.get(label)?.minimum else @general_minimum
+}
+
+pub fn AllLimits.bridge_under(self, label: Label) -> Length {
+  @own.get(label)?.bridge_under else @general_bridge_under else @minimum(label)
+}
+
+// The run is too long to lie in a short break between any of the found runs with another label.
+pub spec fn AllLimits.resists_bridges(self, run: Run<Label>, found: [Run<Label>]) -> Bool {
+  every side in found {
+    side.label == run.label or run.length >= @bridge_under(side.label)
+  }
+}

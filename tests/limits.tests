@@ -1,0 +1,53 @@
+import streaks { Cleaned, Limits, Timeline }
+
+// "d10 w2" is an item with the label d and a length of 10, and then one with w and 2.
+fn day(legs: Str) -> Timeline<Char> {
+  streaks.by_key(
+    legs.words().list(),
+    leg => Char(leg[0]),
+    leg => leg[1..].to_int() else panic("a leg has no length"),
+  )
+}
+
+// The runs, written as a day is, and the positions of the items that were relabeled.
+fn outcome(cleaned: Cleaned<Char>) -> (Text, List<Int>) {
+  runs = cleaned.runs.map(run => "{run.label}{run.length}").join(" ")
+  (runs, cleaned.relabeled.map(change => Int(change.index)))
+}
+
+fn only(label: Char, limits: Limits) -> Map<Char, Limits> { Map.of_pairs([(label, limits)]) }
+
+test "the shorter scrap goes first, and is then judged by its taker's minimum" {
+  limits = Map.of_pairs([('w', Limits { minimum: 3 }), ('s', Limits { minimum: 10 })])
+  expect outcome(day("w2 s4").clean(0, limits: limits)) == ("s6", [0])
+  expect outcome(day("w2 s4 d9").clean(0, limits: limits)) == ("d15", [0, 1])
+}
+
+test "a label's break limit is its own, or else the general one, or else its minimum" {
+  drive = day("d9 s4 d9")
+  limits = only('d', Limits { minimum: 5 })
+  expect outcome(drive.clean(3, limits: limits)) == ("d22", [1])
+  expect outcome(drive.clean(3, bridge_under: 2, limits: limits)) == ("d9 s4 d9", [])
+
+  with_own = only('d', Limits { minimum: 5, bridge_under: 5 })
+  expect outcome(drive.clean(3, bridge_under: 0, limits: with_own)) == ("d22", [1])
+}
+
+test "a limit of 0 isn't the same as one that's unsaid" {
+  expect day("d9 w1").clean(3, limits: only('w', Limits { minimum: 0 })).relabeled.is_empty()
+  limits = only('d', Limits { bridge_under: 0 })
+  expect day("d9 s4 d9").clean(3, bridge_under: 5, limits: limits).relabeled.is_empty()
+}
+
+test "limits that say nothing, or whose label never occurs, do nothing" {
+  limits = each(only('d', Limits {}), only('x', Limits { minimum: 99, bridge_under: 99 }))
+  drive = day("w1 d9 s2 d9 s4 d9")
+  expect drive.clean(3, limits: limits) == drive.clean(3)
+}
+
+test "the numbers from a neighbor test can have limits" {
+  readings = streaks.by_neighbors([20, 21, 95, 96, 22, 23], (a, b) => (a - b).abs() <= 2, _ => 1)
+  expect readings.clean(2).runs.size == 3
+  cleaned = readings.clean(2, limits: Map.of_pairs([(0, Limits { bridge_under: 3 })]))
+  expect cleaned.runs.map(run => (run.label, run.length)) == [(0, 6)]
+}
