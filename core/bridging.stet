@@ -65,7 +65,7 @@ pub fn bridge_breaks<Label: Key + Copy + Owned>(
     if not is_current(chain, next) { continue }
     Break { first, last, .. } = next
     start = chain.slots[first].next
-    if find_blocker(chain, first, last, start, edit blockers, may_take) is some(blocker) {
+    if find_blocker(chain, first, last, start, edit blockers, limits, may_take) is some(blocker) {
       // Only a break that starts with a run of no length can have an equally long one inside it.
       if chain.slots[start].run.length == 0 { waiting.get_or_insert(blocker, []).push(next) }
       continue
@@ -130,12 +130,13 @@ fn wake<Label: Equal + Copy + Owned>(
 // A long break can come up many times, and many can overlap. So each slot that's read on the way to
 // a blocker remembers it in blockers, where it's tried first the next time. A slot starts out with
 // itself there. That's only a guess, since the run may have gone, or may not block this break.
-fn find_blocker<Label: Equal + Copy + Owned>(
+fn find_blocker<Label: Key + Copy + Owned>(
   chain: Chain<Label>,
   first: Size,
   last: Size,
   start: Size,
   edit blockers: List<Size>,
+  limits: AllLimits<Label>,
   may_take: pure fn(Run<Label>, Run<Label>) -> Bool,
 ) -> Size? {
   proved require first < start <= last < chain.slots.size and chain.slots[start].is_live
@@ -152,7 +153,9 @@ fn find_blocker<Label: Equal + Copy + Owned>(
 
   // A stale guess never keeps a break from being bridged.
   claim if result is some(at) {
-    first < at < last and chain.slots[at].is_live and blocks(chain, at, first, last, may_take)
+    first < at < last
+      and chain.slots[at].is_live
+      and blocks(chain, at, first, last, limits, may_take)
   }
 
   slots = chain.slots[..]
@@ -162,12 +165,14 @@ fn find_blocker<Label: Equal + Copy + Owned>(
     invariant start <= at <= slots.size and (at == slots.size or slots[at].is_live)
 
     guess = blockers[at]
-    if at < guess < last and slots[guess].is_live and blocks(chain, guess, first, last, may_take) {
+    if at < guess < last
+        and slots[guess].is_live
+        and blocks(chain, guess, first, last, limits, may_take) {
       remember(edit blockers, chain, start, at, guess)
       return guess
     }
 
-    if blocks(chain, at, first, last, may_take) {
+    if blocks(chain, at, first, last, limits, may_take) {
       remember(edit blockers, chain, start, at, at)
       return at
     }
@@ -178,19 +183,22 @@ fn find_blocker<Label: Equal + Copy + Owned>(
   none
 }
 
-// The run in slot at is protected, or neither side of the break may take it.
-fn blocks<Label: Equal + Copy + Owned>(
+// The run in slot at is protected or firm, or neither side of the break may take it.
+fn blocks<Label: Key + Copy + Owned>(
   chain: Chain<Label>,
   at: Size,
   first: Size,
   last: Size,
+  limits: AllLimits<Label>,
   may_take: pure fn(Run<Label>, Run<Label>) -> Bool,
 ) -> Bool {
   proved require first < at < last < chain.slots.size
 
   slots = chain.slots[..]
   run = slots[at].run
-  run.is_protected or not (may_take(slots[first].run, run) or may_take(slots[last].run, run))
+  run.is_protected
+    or limits.is_firm(run)
+    or not (may_take(slots[first].run, run) or may_take(slots[last].run, run))
 }
 
 // Notes the blocker in each live slot in start..end.
@@ -291,7 +299,7 @@ fn Breaks.retry(
     invariant @found == old @found and @is_tracked == old @is_tracked
 
     if not is_current(chain, outer) { continue }
-    match find_blocker(chain, outer.first, outer.last, joined, edit blockers, may_take) {
+    match find_blocker(chain, outer.first, outer.last, joined, edit blockers, @limits, may_take) {
       some(blocker) => waiting.get_or_insert(blocker, []).push(outer)
       none => @enqueue_after(chain, outer.first)
     }

@@ -9,6 +9,9 @@ pub data Limits {
 
   // A break between two runs with this label is short if it's under this.
   bridge_under: Length? = none,
+
+  // A run with this label that reaches this length blocks any break that it lies in.
+  firm_length: Length? = none,
 }
 
 // All the limits that one cleaning goes by.
@@ -26,9 +29,13 @@ pub fn AllLimits.bridge_under(self, label: Label) -> Length {
   @own.get(label)?.bridge_under else @general_bridge_under else @minimum(label)
 }
 
-// The run is too long to lie in a short break between any of the found runs with another label.
+pub fn AllLimits.is_firm(self, run: Run<Label>) -> Bool {
+  @own.get(run.label)?.firm_length is some(firm_length) and run.length >= firm_length
+}
+
+// The run is firm, or too long to lie in a short break of any other label that was found.
 pub spec fn AllLimits.resists_bridges(self, run: Run<Label>, found: [Run<Label>]) -> Bool {
-  every side in found {
+  @is_firm(run) or every side in found {
     side.label == run.label or run.length >= @bridge_under(side.label)
   }
 }

@@ -51,3 +51,14 @@ test "the numbers from a neighbor test can have limits" {
   cleaned = readings.clean(2, limits: Map.of_pairs([(0, Limits { bridge_under: 3 })]))
   expect cleaned.runs.map(run => (run.label, run.length)) == [(0, 6)]
 }
+
+test "a firm run blocks a bridge, but is still a scrap if it's under its minimum" {
+  limits = only('w', Limits { firm_length: 1 })
+  expect outcome(day("d9 w2 d9").clean(0, bridge_under: 3, limits: limits)) == ("d9 w2 d9", [])
+  expect outcome(day("d9 w2 d9").clean(3, limits: limits)) == ("d20", [1])
+}
+
+test "a firm length of 0 makes even a run with no length firm" {
+  limits = only('w', Limits { firm_length: 0 })
+  expect day("d9 s1 w0 d9").clean(0, bridge_under: 3, limits: limits).relabeled.is_empty()
+}

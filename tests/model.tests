@@ -12,7 +12,7 @@ data Item { label: Label, length: Small, is_protected: Bool }
 type Preference = longer | earlier | later | nearest_label
 type Permission = anyone | higher_label | longer_run | arbitrary | all_but_next_label
 
-data Own { minimum: Limit? = none, bridge_under: Limit? = none }
+data Own { minimum: Limit? = none, bridge_under: Limit? = none, firm_length: Limit? = none }
 
 data Rules {
   minimum: Limit,
@@ -32,12 +32,21 @@ fn Rules.break_limit_of(self, label: Label) -> Int {
   @minimum_of(label)
 }
 
+fn Rules.is_firm(self, run: Run<Label>) -> Bool {
+  firm_length = @own_of(run.label).firm_length else return false
+  run.length >= firm_length
+}
+
 // The labels' own limits, as the package takes them.
 fn Rules.limits(self) -> Map<Label, Limits> {
   var limits = Map<Label, Limits>()
   for label in 0..4 {
     own = @own[label] else continue
-    limits[label] = Limits { minimum: own.minimum, bridge_under: own.bridge_under }
+    limits[label] = Limits {
+      minimum: own.minimum,
+      bridge_under: own.bridge_under,
+      firm_length: own.firm_length,
+    }
   }
 
   limits
@@ -85,7 +94,7 @@ fn allowed_bridges(runs: [Run<Label>], rules: Rules) -> List<Move> {
     between = runs[first + 1..last]
     length = between.sum(run => Int(run.length))
     if length >= rules.break_limit_of(after.label) { continue }
-    if between.any(run => run.is_protected) { continue }
+    if between.any(run => run.is_protected or rules.is_firm(run)) { continue }
     if between.all(run => rules.may_take(before, run) or rules.may_take(after, run)) {
       sides = before.length + after.length
       moves.push(Move { start: before.end, end: after.start, length, sides, label: after.label })
@@ -143,8 +152,10 @@ fn compare(items: [Item], rules: Rules) {
 
   // Whatever the model says, no protected or long run may lose an item.
   for run in plain_runs(items) {
-    fits_a_break =
-      items.any(item => item.label != run.label and run.length < rules.break_limit_of(item.label))
+    fits_a_break = not rules.is_firm(run)
+      and items.any(
+        item => item.label != run.label and run.length < rules.break_limit_of(item.label)
+      )
     if run.is_protected or (run.length >= rules.minimum_of(run.label) and not fits_a_break) {
       expect not cleaned.relabeled.any(change => run.start <= change.index < run.end)
     }
@@ -200,7 +211,11 @@ fn draw_limit(edit rng: random.Rng, most: Limit) -> Limit? {
 
 fn draw_own(edit rng: random.Rng, most: Limit) -> Own? {
   if rng.below(5) == 0 { return none }
-  Own { minimum: draw_limit(edit rng, most), bridge_under: draw_limit(edit rng, most) }
+  Own {
+    minimum: draw_limit(edit rng, most),
+    bridge_under: draw_limit(edit rng, most),
+    firm_length: draw_limit(edit rng, most),
+  }
 }
 
 test "it agrees with the model when labels have their own limits" {
