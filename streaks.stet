@@ -111,7 +111,7 @@ pub fn Timeline.protecting(self, should_protect: pure fn(Run<Label>) -> Bool) ->
   }
 }
 
-// One label's own limits: { minimum, bridge_under, firm_length }. Each is optional.
+// One label's own limits: { minimum, bridge_under, firm_length, support }. Each is optional.
 pub type Limits = label_limits.Limits
 
 // An item whose label changed: { index, from, to }.

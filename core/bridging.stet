@@ -18,7 +18,7 @@ fn goes_before(a: Break, b: Break) -> Bool {
 // The slots of the nearest runs, on each side of a run, that have its label.
 type Matches { earlier: Size?, later: Size? }
 
-// Keeps track of the breaks that are short enough to bridge. Its lists are indexed by slot.
+// Keeps track of the breaks that are short and have support. Its lists are indexed by slot.
 type Breaks<Label: Key + Copy + Owned> {
   limits: AllLimits<Label>,
   offsets: List<Length>,  // The total length of all that comes before each slot.
@@ -259,16 +259,20 @@ fn Breaks.new<Label: Key + Copy + Owned>(
   }
 }
 
-// Queues the break that follows the run in slot first, if there is one and it's short enough.
+// Queues the break that follows the run in slot first, if there is one, it's short enough and its
+// sides reach their support.
 fn Breaks.enqueue_after(edit self, chain: Chain<Label>, first: Size) {
   proved require @follows(chain) and first < @is_tracked.size and @is_tracked[first]
   claim @found == old @found and identical(@limits, old @limits)
   claim @matches == old @matches and @is_tracked == old @is_tracked
 
   last = @matches[first].later else return
+  label = chain.slots[first].run.label
   length = @offsets[last] - @offsets[chain.slots[first].next]
-  if length >= @limits.bridge_under(chain.slots[first].run.label) { return }
-  @queue.push(Break { length, sides: chain.length_of_both(first, last), first, last }, goes_before)
+  if length >= @limits.bridge_under(label) { return }
+  sides = chain.length_of_both(first, last)
+  if sides < @limits.support(label) { return }
+  @queue.push(Break { length, sides, first, last }, goes_before)
 }
 
 // Looks again at breaks whose blockers are now part of the run in slot joined. That can happen to a

@@ -12,6 +12,9 @@ pub data Limits {
 
   // A run with this label that reaches this length blocks any break that it lies in.
   firm_length: Length? = none,
+
+  // A break between two runs with this label is only bridged if they reach this length together.
+  support: Length = 0,
 }
 
 // All the limits that one cleaning goes by.
@@ -28,6 +31,8 @@ pub fn AllLimits.minimum(self, label: Label) -> Length {
 pub fn AllLimits.bridge_under(self, label: Label) -> Length {
   @own.get(label)?.bridge_under else @general_bridge_under else @minimum(label)
 }
+
+pub fn AllLimits.support(self, label: Label) -> Length { @own.get(label)?.support else 0 }
 
 pub fn AllLimits.is_firm(self, run: Run<Label>) -> Bool {
   @own.get(run.label)?.firm_length is some(firm_length) and run.length >= firm_length

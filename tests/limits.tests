@@ -62,3 +62,57 @@ test "a firm length of 0 makes even a run with no length firm" {
   limits = only('w', Limits { firm_length: 0 })
   expect day("d9 s1 w0 d9").clean(0, bridge_under: 3, limits: limits).relabeled.is_empty()
 }
+
+const commute_limits: Map<Char, Limits> = Map.of_pairs([
+  ('s', Limits { minimum: 5, bridge_under: 2 }),
+  ('w', Limits { minimum: 2, firm_length: 3 }),
+  ('d', Limits { minimum: 4, bridge_under: 7, support: 6 }),
+])
+
+fn commute(legs: Str) -> Cleaned<Char> { day(legs).clean(3, limits: commute_limits) }
+
+test "a red light belongs to the drive, and a shorter walk to the car is kept" {
+  expect outcome(commute("s30 w2 d10 s6 d8 w2 s30")) == ("s30 w2 d24 w2 s30", [3])
+}
+
+test "a stop is kept if it reaches the drive's break limit, or is protected" {
+  expect commute("s30 w2 d10 s7 d8 w2 s30").relabeled.is_empty()
+  confirmed = day("s30 w2 d10 s6 d8 w2 s30").protecting(run => run.start == 3)
+  expect confirmed.clean(3, limits: commute_limits).relabeled.is_empty()
+}
+
+test "an errand between two drives is kept if it's firm, and isn't reported as protected" {
+  expect outcome(commute("d10 w3 d10")) == ("d10 w3 d10", [])
+  expect not commute("d10 w3 d10").runs.any(run => run.is_protected)
+  expect outcome(commute("d10 w2 s4 d10")) == ("d26", [1, 2])
+}
+
+test "a run can grow firm through an earlier bridge" {
+  expect outcome(commute("d10 w2 s1 w2 d10")) == ("d10 w5 d10", [2])
+}
+
+test "two blips only make a drive if together they reach its support" {
+  expect outcome(commute("s20 d3 s6 d3 s20")) == ("s20 d12 s20", [2])
+  expect outcome(commute("s20 d2 s6 d3 s20")) == ("s51", [1, 3])
+}
+
+test "a break that lacked support gets another turn when either side grows" {
+  expect outcome(commute("s20 d2 s5 d2 s6 d9")) == ("s20 d24", [2, 4])
+  expect outcome(commute("d9 s6 d2 s5 d2 s20")) == ("d24 s20", [1, 3])
+}
+
+test "a lack of support doesn't keep a scrap from being absorbed" {
+  limits = only('d', Limits { support: 99 })
+  expect outcome(day("d9 w2 d9").clean(3, limits: limits)) == ("d20", [1])
+}
+
+test "any limit can be as large as a length can be" {
+  most = Int.max_value()
+  limits = Map.of_pairs([
+    ('d', Limits { minimum: most, bridge_under: most, support: most }),
+    ('w', Limits { firm_length: most }),
+  ])
+
+  expect outcome(day("d{most - 1} w0 d1").clean(0, limits: limits)) == ("d{most}", [1])
+  expect outcome(day("d{most - 2} w0 d1").clean(0, limits: limits)) == ("w{most - 1}", [0, 2])
+}

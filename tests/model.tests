@@ -12,7 +12,12 @@ data Item { label: Label, length: Small, is_protected: Bool }
 type Preference = longer | earlier | later | nearest_label
 type Permission = anyone | higher_label | longer_run | arbitrary | all_but_next_label
 
-data Own { minimum: Limit? = none, bridge_under: Limit? = none, firm_length: Limit? = none }
+data Own {
+  minimum: Limit? = none,
+  bridge_under: Limit? = none,
+  firm_length: Limit? = none,
+  support: Limit = 0,
+}
 
 data Rules {
   minimum: Limit,
@@ -46,6 +51,7 @@ fn Rules.limits(self) -> Map<Label, Limits> {
       minimum: own.minimum,
       bridge_under: own.bridge_under,
       firm_length: own.firm_length,
+      support: own.support,
     }
   }
 
@@ -94,9 +100,10 @@ fn allowed_bridges(runs: [Run<Label>], rules: Rules) -> List<Move> {
     between = runs[first + 1..last]
     length = between.sum(run => Int(run.length))
     if length >= rules.break_limit_of(after.label) { continue }
+    sides = before.length + after.length
+    if sides < rules.own_of(after.label).support { continue }
     if between.any(run => run.is_protected or rules.is_firm(run)) { continue }
     if between.all(run => rules.may_take(before, run) or rules.may_take(after, run)) {
-      sides = before.length + after.length
       moves.push(Move { start: before.end, end: after.start, length, sides, label: after.label })
     }
   }
@@ -215,6 +222,7 @@ fn draw_own(edit rng: random.Rng, most: Limit) -> Own? {
     minimum: draw_limit(edit rng, most),
     bridge_under: draw_limit(edit rng, most),
     firm_length: draw_limit(edit rng, most),
+    support: draw_limit(edit rng, most) else 0,
   }
 }
 
