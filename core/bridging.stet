@@ -110,6 +110,8 @@ fn wake<Label: Equal + Copy + Owned>(
     is_match(chain.found, outer.first, outer.last) and outer.first < first < outer.last
   }
 
+  if waiting.is_empty() { return [] }
+
   var woken = Set<Break>(), at = first
   while at <= last {
     decreases chain.slots.size - at
@@ -261,7 +263,7 @@ fn Breaks.new<Label: Key + Copy + Owned>(
 
 // Queues the break that follows the run in slot first, if there is one, it's short enough and its
 // sides reach their support.
-fn Breaks.enqueue_after(edit self, chain: Chain<Label>, first: Size) {
+inline fn Breaks.enqueue_after(edit self, chain: Chain<Label>, first: Size) {
   proved require @follows(chain) and first < @is_tracked.size and @is_tracked[first]
   claim @found == old @found and identical(@limits, old @limits)
   claim @matches == old @matches and @is_tracked == old @is_tracked

@@ -24,18 +24,24 @@ pub data AllLimits<Label: Key + Copy + Owned> {
   own: read Map<Label, Limits>,
 }
 
+inline fn AllLimits.own_of(self, label: Label) -> Limits {
+  // This is asked several times for each run, so a caller who gives no limits is spared the lookup.
+  if @own.is_empty() { return Limits {} }
+  @own.get(label) else Limits {}
+}
+
 pub fn AllLimits.minimum(self, label: Label) -> Length {
-  @own.get(label)?.minimum else @general_minimum
+  @own_of(label).minimum else @general_minimum
 }
 
 pub fn AllLimits.bridge_under(self, label: Label) -> Length {
-  @own.get(label)?.bridge_under else @general_bridge_under else @minimum(label)
+  @own_of(label).bridge_under else @general_bridge_under else @minimum(label)
 }
 
-pub fn AllLimits.support(self, label: Label) -> Length { @own.get(label)?.support else 0 }
+pub fn AllLimits.support(self, label: Label) -> Length { @own_of(label).support }
 
 pub fn AllLimits.is_firm(self, run: Run<Label>) -> Bool {
-  @own.get(run.label)?.firm_length is some(firm_length) and run.length >= firm_length
+  @own_of(run.label).firm_length is some(firm_length) and run.length >= firm_length
 }
 
 // The run is firm, or too long to lie in a short break of any other label that was found.
