@@ -37,4 +37,14 @@ fn main() {
     found = streaks.by_key(noise, label => label, _ => 1)
     found.protecting(run => run.label == 0).clean(10)
   })
+
+  time("each label has its own limits", () => {
+    limits = Map.of_pairs([
+      (0, streaks.Limits { minimum: 5, bridge_under: 2 }),
+      (1, streaks.Limits { minimum: 2, firm_length: 6 }),
+      (2, streaks.Limits { minimum: 4, bridge_under: item_count, support: 6 }),
+    ])
+
+    streaks.by_key(noise, label => label, _ => 1).clean(3, limits: limits)
+  })
 }

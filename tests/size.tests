@@ -1,4 +1,4 @@
-import streaks { Cleaned, Run }
+import streaks { Cleaned, Limits, Run }
 import ./letters { timeline }
 
 // Work that grew with the square of the number of runs would run out of time here.
@@ -89,4 +89,32 @@ test "a break that waits for thousands of equally long ones inside it is cheap" 
       may_take: (side, scrap) => side.label >= 0 and (side.label, scrap.label) != (0, -1),
     )
   expect cleaned.runs.map(run => (run.label, run.length)) == [(0, 2)]
+}
+
+// Bridges all that the limits allow. The labels 1 to 3 are noise whose own breaks are never short.
+fn bridge_within(legs: [Leg], label: Int, own: Limits) -> Cleaned<Int> {
+  var limits = Map.of_pairs([(label, own)])
+  for noise in 1..=3 { limits[noise] = Limits { bridge_under: 0 } }
+  streaks
+    .by_key(legs, leg => leg.label, leg => leg.length)
+    .clean(0, bridge_under: Int.max_value(), limits: limits)
+}
+
+test "a break that holds a firm run or lacks support is cheap, however often its side grows" {
+  (label, own) = each((-1, Limits { firm_length: 1 }), (0, Limits { support: 2 }))
+
+  // Only the last run gives support, which has to spread back across the gaps one by one.
+  gap = Leg { label: 3, length: each(0, 2 * count) }
+  noise = List.filled_by(count, index => Leg { label: 1 + index % 2 })
+  side = Leg { label: 0, length: 0 }
+  after = List.filled_by(2 * count, index => if index % 2 == 0 { side } else { gap })
+  legs = [side] + noise + [Leg { label: -1 }] + after + [Leg { label: 0, length: 2 }]
+  expect bridge_within(legs, label, own).runs.size == if label == -1 { count + 3 } else { 1 }
+}
+
+test "breaks that one firm run blocks are cheap, however many of them overlap" {
+  legs = List.filled_by(count, index => Leg { label: 4 + index })
+  grows_firm = [Leg { label: -1 }, Leg { label: 1 }, Leg { label: -1 }]
+  cleaned = bridge_within(legs + grows_firm + legs, -1, Limits { firm_length: 3 })
+  expect cleaned.relabeled.map(change => change.index) == [count + 1]
 }
