@@ -5,12 +5,13 @@
 
 part core/proofs/items
 
+import ./core/limits as label_limits { AllLimits }
 import ./core/report
 import ./core/run {
-  covering_runs_are_in_order, covers, every_item_has_a_run, joins_whole_runs, measures,
+  covering_runs_are_in_order, covers, every_item_has_a_run, joins_whole_runs, keeps_long, measures,
   neighbors_differ, total_length,
 }
-import ./streaks { Cleaned, Length, Relabel, Run, Timeline }
+import ./streaks { Cleaned, Length, Limits, Relabel, Run, Timeline }
 
 pub data Item { label: Int, length: Int, is_pinned: Bool }
 
@@ -40,27 +41,41 @@ pub fn clean_by_any_rules(
   bridge_under: Length?,
   scores: Map<Pair, Int>,
   allowed: Set<Pair>,
+  limits: Map<Int, Limits>,
 ) -> Cleaned<Int> {
   claim never panics
+
+  // No run is under its own label's minimum, unless it's protected or no neighbor may take it.
+  claim every i, run in result.runs {
+    if run.length < minimum_of(run.label, minimum, limits) and not run.is_protected {
+      (i == 0 or not allowed.has((result.runs[i - 1], run)))
+        and (i == result.runs.size - 1 or not allowed.has((result.runs[i + 1], run)))
+    }
+  }
 
   timeline.clean(
     minimum,
     bridge_under,
     prefer: (neighbor, scrap) => scores.get((neighbor, scrap)) else 0,
     may_take: (neighbor, scrap) => allowed.has((neighbor, scrap)),
+    limits: limits,
   )
 }
 
 // A user's release proves the package's claims again for their own labels, and fails if it can't.
 // Labels that hold text or a list are the hardest, since a proof's have no limit on their size.
-pub fn clean_by_texts(items: [Text], minimum: Length) -> Cleaned<Text> {
-  streaks.by_key(items, item => item, _ => 1).clean(minimum)
+pub fn clean_by_texts(items: [Text], minimum: Length, limits: Map<Text, Limits>) -> Cleaned<Text> {
+  streaks.by_key(items, item => item, _ => 1).clean(minimum, limits: limits)
 }
 
 pub type NestedLabel = (Text?, List<List<Int>>)
 
-pub fn clean_by_nested_labels(items: [NestedLabel], minimum: Length) -> Cleaned<NestedLabel> {
-  streaks.by_key(items, item => item, _ => 1).clean(minimum)
+pub fn clean_by_nested_labels(
+  items: [NestedLabel],
+  minimum: Length,
+  limits: Map<NestedLabel, Limits>,
+) -> Cleaned<NestedLabel> {
+  streaks.by_key(items, item => item, _ => 1).clean(minimum, limits: limits)
 }
 
 // A Timeline doesn't hold its items, so the claims on clean can only speak of runs. These follow
@@ -71,6 +86,7 @@ pub fn group_and_clean(
   bridge_under: Length?,
   scores: Map<Pair, Int>,
   allowed: Set<Pair>,
+  limits: Map<Int, Limits>,
 ) -> Cleaned<Int> {
   claim fails
     == (items.any(item => item.length < 0) or items.sum(item => item.length) > Int.max_value())
@@ -90,7 +106,7 @@ pub fn group_and_clean(
   claim if succeeds {
     every run in result.runs {
       every i in run.start..run.end {
-        if items[i].is_pinned or is_in_stretch(items, i, max(minimum, bridge_under else 0)) {
+        if items[i].is_pinned or is_in_safe_stretch(items, i, minimum, bridge_under, limits) {
           run.label == items[i].label
         }
       }
@@ -100,7 +116,7 @@ pub fn group_and_clean(
   claim if succeeds { reports_changes(result.relabeled, result.runs, items) }
 
   found = by_any_key(items).protecting(run => run.items(items).any(item => item.is_pinned))
-  cleaned = clean_by_any_rules(found, minimum, bridge_under, scores, allowed)
+  cleaned = clean_by_any_rules(found, minimum, bridge_under, scores, allowed, limits)
   proof joining_keeps_lengths(found.runs, cleaned.runs, items)
   proof changes_are_of_items(found.runs, cleaned.runs, cleaned.relabeled, items)
   proof joining_keeps_pins_and_labels(found.runs, cleaned.runs, items)
@@ -109,15 +125,22 @@ pub fn group_and_clean(
       part.start <= i < part.end
         and part.label == items[i].label
         and (if items[i].is_pinned { part.is_protected })
-        and (if is_in_stretch(items, i, max(minimum, bridge_under else 0)) {
-          part.length >= max(minimum, bridge_under else 0)
+        and (if is_in_safe_stretch(items, i, minimum, bridge_under, limits) {
+          is_safe(part.label, part.length, items, minimum, bridge_under, limits)
         })
     }
   } by {
     every_item_has_a_run(found.runs, items.size, i)
-    stretches_lie_in_runs(found.runs, items, i, max(minimum, bridge_under else 0))
+    prove every length: Int {
+      every part in found.runs {
+        if part.start <= i < part.end and is_in_stretch(items, i, length) { part.length >= length }
+      }
+    } by {
+      stretches_lie_in_runs(found.runs, items, i, length)
+    }
   }
 
+  proof safe_runs_are_kept(found.runs, cleaned.runs, items, minimum, bridge_under, limits)
   cleaned
 }
 
@@ -130,6 +153,7 @@ pub fn group_by_test_and_clean(
   bridge_under: Length?,
   scores: Map<Pair, Int>,
   allowed: Set<Pair>,
+  limits: Map<Int, Limits>,
 ) -> Cleaned<Int> {
   claim fails
     == (items.any(item => item.length < 0) or items.sum(item => item.length) > Int.max_value())
@@ -138,7 +162,7 @@ pub fn group_by_test_and_clean(
   }
 
   found = protecting_any(by_any_test(items, together, look_past), chosen)
-  cleaned = clean_by_any_rules(found, minimum, bridge_under, scores, allowed)
+  cleaned = clean_by_any_rules(found, minimum, bridge_under, scores, allowed, limits)
   proof joining_keeps_lengths(found.runs, cleaned.runs, items)
   cleaned
 }
@@ -152,6 +176,53 @@ spec fn reports_changes(changes: [Relabel<Int>], runs: [Run<Int>], items: [Item]
           if change.index == i { change.from == items[i].label and change.to == run.label }
         }
     }
+  }
+}
+
+// These two restate which limit applies, so that the claims here don't rest on the package's own
+// lookups.
+spec fn minimum_of(label: Int, minimum: Length, limits: Map<Int, Limits>) -> Int {
+  if limits.get(label) is some(own) and own.minimum is some(length) { length } else { minimum }
+}
+
+spec fn break_limit_of(
+  label: Int,
+  minimum: Length,
+  bridge_under: Length?,
+  limits: Map<Int, Limits>,
+) -> Int {
+  if limits.get(label) is some(own) and own.bridge_under is some(length) { return length }
+  if bridge_under is some(length) { length } else { minimum_of(label, minimum, limits) }
+}
+
+// The length reaches the label's minimum, and either its firm length or every other label's break
+// limit.
+spec fn is_safe(
+  label: Int,
+  length: Int,
+  items: [Item],
+  minimum: Length,
+  bridge_under: Length?,
+  limits: Map<Int, Limits>,
+) -> Bool {
+  is_firm = limits.get(label) is some(own) and own.firm_length is some(firm) and length >= firm
+  fits_no_break = every item in items {
+    item.label == label or length >= break_limit_of(item.label, minimum, bridge_under, limits)
+  }
+
+  length >= minimum_of(label, minimum, limits) and (is_firm or fits_no_break)
+}
+
+spec fn is_in_safe_stretch(
+  items: [Item],
+  index: Size,
+  minimum: Length,
+  bridge_under: Length?,
+  limits: Map<Int, Limits>,
+) -> Bool {
+  any length: Int {
+    is_in_stretch(items, index, length)
+      and is_safe(items[index].label, length, items, minimum, bridge_under, limits)
   }
 }
 

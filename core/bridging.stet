@@ -2,7 +2,10 @@
 
 import ./chain { Chain }
 import ./limits { AllLimits }
-import ./run { Length, Run, are_in_order, may_have_label, neighbors_differ, total_length }
+import ./run {
+  Length, Run, are_in_order, is_joined, may_have_label, neighbors_differ, parts_add_up,
+  parts_fit_between, total_length,
+}
 
 // The break between the runs in two slots, as it was when it was queued. Those runs are its sides,
 // and sides is their total length.
@@ -33,6 +36,8 @@ type Breaks<Label: Key + Copy + Owned> {
   claim every queued in @queue.items() {
     is_match(@found, queued.first, queued.last)
       and holds_only_noise(@found, queued.first, queued.last, @limits)
+      and queued.length < @limits.bridge_under(@found[queued.first].label)
+      and queued.sides >= @limits.support(@found[queued.first].label)
   }
 
 // Links the runs into a chain, and bridges the breaks in it that the limits allow.
@@ -57,6 +62,7 @@ pub fn bridge_breaks<Label: Key + Copy + Owned>(
     decreases (chain.run_count(), breaks.queue.size)
     invariant chain.found == runs and breaks.follows(chain) and identical(breaks.limits, limits)
     invariant breaks.tracks_live_runs(chain) and chain.obeys(may_take)
+    invariant bounds_lengths(breaks.queue, chain)
     invariant blockers.size == runs.size and holds_breaks(waiting, runs)
     invariant every k, run in runs {
       if limits.resists_bridges(run, runs) { chain.keeps_label(k) }
@@ -152,6 +158,11 @@ fn find_blocker<Label: Key + Copy + Owned>(
   }
 
   claim if result is none { has_no_protected(chain, start - 1, last) }
+  claim if result is none {
+    every k in start..last {
+      not (chain.keeps_label(k) and limits.is_firm(chain.found[k]))
+    }
+  }
 
   // A stale guess never keeps a break from being bridged.
   claim if result is some(at) {
@@ -179,6 +190,8 @@ fn find_blocker<Label: Key + Copy + Owned>(
       return at
     }
 
+    // A run that isn't firm has no firm part with its label, since no part is longer than it.
+    proof chain.parts_lie_within(at)
     at = slots[at].next
   }
 
@@ -266,6 +279,7 @@ fn Breaks.new<Label: Key + Copy + Owned>(
 inline fn Breaks.enqueue_after(edit self, chain: Chain<Label>, first: Size) {
   proved require @follows(chain) and first < @is_tracked.size and @is_tracked[first]
   claim @found == old @found and identical(@limits, old @limits)
+  claim if bounds_lengths(old @queue, chain) { bounds_lengths(@queue, chain) }
   claim @matches == old @matches and @is_tracked == old @is_tracked
 
   last = @matches[first].later else return
@@ -274,6 +288,15 @@ inline fn Breaks.enqueue_after(edit self, chain: Chain<Label>, first: Size) {
   if length >= @limits.bridge_under(label) { return }
   sides = chain.length_of_both(first, last)
   if sides < @limits.support(label) { return }
+  prove length == length_between(chain, first, last) by {
+    prove is_joined(chain.slots[first].run, @found, first, chain.slots[first].next)
+    parts_add_up(@found, 0, first, chain.slots[first].next)
+    parts_add_up(@found, 0, first, last)
+  }
+
+  // No run in a break is longer than the break, so none of them reaches its limit.
+  proof parts_fit_between(@found, chain.slots[first].next, last)
+  prove holds_only_noise(@found, first, last, @limits)
   @queue.push(Break { length, sides, first, last }, goes_before)
 }
 
@@ -298,6 +321,7 @@ fn Breaks.retry(
   proved require blockers.size == chain.slots.size and holds_breaks(waiting, chain.found)
   claim blockers.size == chain.slots.size and holds_breaks(waiting, chain.found)
   claim @found == old @found and identical(@limits, old @limits)
+  claim if bounds_lengths(old @queue, chain) { bounds_lengths(@queue, chain) }
   claim @is_tracked == old @is_tracked
 
   for outer in woken {
@@ -318,8 +342,15 @@ fn Breaks.bridge(edit self, edit chain: Chain<Label>, first: Size, last: Size) {
   proved require holds_only_noise(@found, first, last, @limits)
   proved require chain.slots[first].is_live and chain.slots[last].is_live
   proved require has_no_protected(chain, first, last)
+
+  // No break is bridged unless it's under its sides' limit, and they reach their support.
+  proved require length_between(chain, first, last)
+    < @limits.bridge_under(chain.slots[first].run.label)
+  proved require chain.slots[first].run.length + chain.slots[last].run.length
+    >= @limits.support(chain.slots[first].run.label)
   claim @follows(chain) and @tracks_live_runs(chain) and chain.slots[first].is_live
   claim @found == old @found and identical(@limits, old @limits)
+  claim if bounds_lengths(old @queue, old chain) { bounds_lengths(@queue, chain) }
   claim chain.run_count() < (old chain).run_count()
 
   // Only what's in the break is relabeled.
@@ -339,6 +370,7 @@ fn Breaks.forget_between(edit self, chain: Chain<Label>, first: Size, last: Size
   proved require first < last < chain.slots.size and chain.slots[first].is_live
   proved require @follows(chain) and @tracks_live_runs(chain)
   claim @found == old @found and identical(@limits, old @limits)
+  claim if bounds_lengths(old @queue, chain) { bounds_lengths(@queue, chain) }
   claim every k, slot in chain.slots { @is_tracked[k] == (slot.is_live and not (first < k < last)) }
 
   var at = chain.slots[first].next
@@ -360,6 +392,7 @@ fn Breaks.forget_between(edit self, chain: Chain<Label>, first: Size, last: Size
 fn Breaks.forget(edit self, at: Size) {
   proved require at < @is_tracked.size and @is_tracked[at]
   claim @found == old @found and identical(@limits, old @limits)
+  claim identical(@queue, old @queue)
   claim @is_tracked == (old @is_tracked).with_item_at(at, false)
 
   @is_tracked = proof_only(@is_tracked.with_item_at(at, false))
@@ -381,6 +414,26 @@ spec fn Breaks.follows(self, chain: Chain<Label>) -> Bool {
 spec fn Breaks.tracks_live_runs(self, chain: Chain<Label>) -> Bool {
   @is_tracked.size == chain.slots.size
     and every at, slot in chain.slots { @is_tracked[at] == slot.is_live }
+}
+
+// The total length of all that now lies between the runs in two slots.
+spec fn length_between<Label: Equal + Copy + Owned>(
+  chain: Chain<Label>,
+  first: Size,
+  last: Size,
+) -> Int {
+  total_length(chain.found[first..last]) - chain.slots[first].run.length
+}
+
+// No break is longer than its entry says, even a stale one, since a side can only grow.
+spec fn bounds_lengths<Label: Equal + Copy + Owned>(
+  queue: Heap<Break>,
+  chain: Chain<Label>,
+) -> Bool {
+  every queued in queue.items() {
+    queued.first < queued.last < chain.slots.size
+      and length_between(chain, queued.first, queued.last) <= queued.length
+  }
 }
 
 spec fn has_no_protected<Label: Equal + Copy + Owned>(

@@ -75,6 +75,7 @@ pub fn Chain.join(edit self, first: Size, last: Size, taker: Size) {
   claim @found == old @found
   claim if first < last { @run_count() < (old self).run_count() }
   claim @slots[first].run.label == (old @slots)[taker].run.label
+  claim @slots[first].run.length >= (old @slots)[first].run.length
   claim @slots[first].next == (old @slots)[last].next
   claim every k, now in @labels {
     now.label
@@ -111,7 +112,7 @@ fn Chain.joined_run(self, first: Size, last: Size, taker: Size) -> Run<Label> {
   proved require first <= taker <= last < @slots.size
   proved require @slots[first].is_live and @slots[taker].is_live and @slots[last].is_live
   proved require @can_join(first, last, @slots[taker].run.label)
-  claim result.label == @slots[taker].run.label
+  claim result.label == @slots[taker].run.label and result.length >= @slots[first].run.length
   claim result.start == @found[first].start and result.end == @found[@slots[last].next - 1].end
   claim is_joined(result, @found, first, @slots[last].next)
   claim every k in first..@slots[last].next {
@@ -125,6 +126,7 @@ fn Chain.joined_run(self, first: Size, last: Size, taker: Size) -> Run<Label> {
     invariant first < at <= @slots[last].next and (at == @slots.size or @slots[at].is_live)
     invariant joined.start == @found[first].start and joined.end == @found[at - 1].end
     invariant joined.length == total_length(@found[first..at])
+    invariant joined.length >= @slots[first].run.length
     invariant joined.is_protected == any k in first..at { @found[k].is_protected }
 
     // Protection passes to the joined run, so that no later join can relabel a protected part.

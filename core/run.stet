@@ -168,3 +168,10 @@ pub proof fn parts_add_up<Label>(runs: [Run<Label>], from: Int, middle: Int, to:
     == total_length(runs[from..to])
   claim total_length(runs[from..to]) <= total_length(runs)
 }
+
+pub proof fn parts_fit_between<Label>(runs: [Run<Label>], from: Int, to: Int) {
+  require 0 <= from <= runs.size, 0 <= to <= runs.size
+  claim every k in from..to {
+    runs[k].length <= total_length(runs[..to]) - total_length(runs[..from])
+  }
+}

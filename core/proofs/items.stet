@@ -66,6 +66,35 @@ proof fn stretches_lie_in_runs(found: [Run<Int>], items: [Item], index: Int, lim
   }
 }
 
+proof fn safe_runs_are_kept(
+  found: [Run<Int>],
+  cleaned: [Run<Int>],
+  items: [Item],
+  minimum: Length,
+  bridge_under: Length?,
+  limits: Map<Int, Limits>,
+) {
+  spec given = AllLimits {
+    general_minimum: minimum,
+    general_bridge_under: bridge_under,
+    own: limits,
+  }
+
+  require keeps_long(found, cleaned, given)
+  require every part in found {
+    part.start < items.size and items[part.start].label == part.label
+  }
+
+  claim every run in cleaned {
+    every part in found {
+      overlaps = part.start < run.end and run.start < part.end
+      if overlaps and is_safe(part.label, part.length, items, minimum, bridge_under, limits) {
+        run.label == part.label
+      }
+    }
+  }
+}
+
 proof fn changes_are_of_items(
   found: [Run<Int>],
   cleaned: [Run<Int>],
