@@ -57,9 +57,10 @@ Long sides never outrank a shorter break, so two blips close together can still 
 
 | Option | Default | Meaning |
 |-|-|-|
-| `bridge_under` | the minimum | A break shorter than this is bridged. Pass 0 to bridge nothing, or a minimum of 0 to bridge and do no more. |
+| `bridge_under` | the minimum | A break shorter than this is bridged. Pass 0 to bridge nothing, or a minimum of 0 to bridge and do no more. A label's own limits outrank both. |
 | `prefer` | `streaks.longer` | Which neighbor takes a scrap. Also `streaks.earlier`, `streaks.later`, or your own `(neighbor, scrap) => score`, where the higher wins. |
 | `may_take` | any neighbor may | `(neighbor, scrap) => Bool` says whether a neighbor is allowed to take a scrap, or a run in a break. |
+| `limits` | none | A Map that gives any label [its own limits](#giving-each-label-its-own-limits). |
 
 It returns the cleaned `runs`, the `longest` of them for each label (longest first), and an `{ index, from, to }` in `relabeled` for each item whose label changed.
 
@@ -73,7 +74,62 @@ careful = timeline.protecting(run => run.end == legs.size).clean(
 )
 ```
 
-Cleaning n runs takes about n log n steps: bench/main.stet cleans two million noisy items in a few seconds. These can make it quadratic:
+## Giving each label its own limits
+Six still minutes at a red light belong to the drive, while a two-minute walk to the car is real, and so is a three-minute errand:
+
+```stet
+import local/streaks { Limits }
+
+type Activity = still | walking | driving
+data Leg { activity: Activity, minutes: Int }
+
+fn main() {
+  legs = [
+    Leg { activity: :still, minutes: 30 },
+    Leg { activity: :walking, minutes: 2 },
+    Leg { activity: :driving, minutes: 10 },
+    Leg { activity: :still, minutes: 6 },
+    Leg { activity: :driving, minutes: 8 },
+    Leg { activity: :walking, minutes: 3 },
+    Leg { activity: :driving, minutes: 10 },
+  ]
+
+  commute = Map.of_pairs([
+    (Activity.still, Limits { minimum: 5, bridge_under: 2 }),
+    (Activity.walking, Limits { minimum: 2, firm_length: 3 }),
+    (Activity.driving, Limits { minimum: 4, bridge_under: 7, support: 6 }),
+  ])
+
+  timeline = streaks.by_key(legs, leg => leg.activity, leg => leg.minutes)
+  cleaned = timeline.clean(minimum: 3, limits: commute)
+  for run in cleaned.runs { Console.print("{run.label} for {run.length} minutes") }
+  for change in cleaned.relabeled { Console.print("leg {change.index} was {change.from}") }
+}
+```
+```text
+still for 30 minutes
+walking for 2 minutes
+driving for 24 minutes
+walking for 3 minutes
+driving for 10 minutes
+leg 3 was still
+```
+
+| Limit | If it's unsaid | Meaning |
+|-|-|-|
+| `minimum` | the general `minimum` | A run with this label is a scrap if it's shorter than this. |
+| `bridge_under` | the general `bridge_under` if you gave one, or else this label's minimum | The *break limit*. A break between two runs with this label is short if it's under this. |
+| `firm_length` | none | A run with this label that reaches this length blocks any break that it lies in. |
+| `support` | 0 | A break between two runs with this label is only bridged if they reach this length together. |
+
+You needn't list every label, and limits for one that never occurs do nothing. With `by_neighbors`, the labels are its numbers.
+
+Firm length and support only stop bridges. A firm run isn't protected, and any run under its minimum is still a scrap, even if absorbing it joins two sides that couldn't be bridged.
+
+Every limit goes by runs as they stand. So a run can grow firm, a break gets another turn when a side grows, and a scrap that's taken is judged by its taker's minimum from then on. The order is by plain length, across all labels.
+
+## Speed
+Cleaning n runs takes about n log n steps, with or without limits: bench/main.stet cleans two million noisy items in a few seconds. These can make it quadratic:
 - A `may_take` or `prefer` that reads the scrap's items, like the one above, if scraps hold many thousands of items.
 - A `may_take` that blocks a break of thousands of runs at a different run each time, as when thousands of labels recur around it and each refuses its own.
 - A `look_past` in the thousands, since each run may be tested against that many.
@@ -86,26 +142,28 @@ Of finding runs:
 - `by_neighbors` cuts where the test fails, and nowhere else. A run only reuses a number if its first item passes the test with the last item before it that has that number.
 - `protecting` protects the runs that pass its test, and changes nothing else.
 
-Of cleaning:
+Of cleaning, with any limits:
 - Each cleaned run is made of whole runs that were found. Its length is the sum of its items' lengths, its label is that of one of those runs, and it's protected exactly if one of them was.
-- No run is left under the minimum, unless it's protected or no neighbor may take it.
-- A protected run is never relabeled, and nor is a found run that reaches both `minimum` and `bridge_under`.
+- No run is left under its own label's minimum, unless it's protected or no neighbor may take it.
+- A protected run is never relabeled, and nor is a found run that reaches its own minimum, and also either its firm length or every other label's break limit.
+- No break is bridged unless it's under its sides' break limit and those sides reach their support.
 - A run only gets a new label if `may_take` lets some run with that label take some run that holds it. So a rule that refuses a label to any scrap with a certain item in it, like the one above, is never broken.
 - `relabeled` has every item whose label changed, once each and in order, with the right labels, and has no others.
 - `longest` has exactly one run for each label that's left, which is its longest, and they come longest first. The earlier run wins each tie.
 
 Grouping, protecting and cleaning never panic, unless your closure does or memory runs out, and cleaning always ends.
 
-**Where the proofs stop.** They're checked for Int labels, with closures that look up their answers in arbitrary tables. proved.stet does that, and follows the items all the way from grouping to the cleaned result. It also checks Texts and nested labels, with the default options. `stet prove` checks the demo by itself too, and notes that its default `may_take` makes three claims empty, and that it doesn't build the invariants of `by_neighbors`. `stet prove proved.stet` proves those.
+**Where the proofs stop.** They're checked for Int labels, with any limits, and closures that look up their answers in arbitrary tables. proved.stet does that, and follows the items all the way from grouping to the cleaned result. It also checks Texts and nested labels, with any limits and the default for each other option. `stet prove` checks the demo by itself too, and notes that its default `may_take` makes three claims empty, and that it doesn't build the invariants of `by_neighbors`. `stet prove proved.stet` proves those.
 
 Your own release proves some of the claims again, for your labels. If you change a proof in core/, run slow/release_every_kind_of_label.sh to see that users can still release.
 
 **Only tested,** mostly against slow, plain models:
-- Which breaks are bridged, and that none that could be is left when absorbing starts. The proofs would allow bridging nothing.
+- That no break that could be bridged is left when absorbing starts. The proofs would allow bridging nothing.
+- That a run blocks a break if it only grew firm through a bridge.
 - The order of bridging: that a break is never bridged while a shorter one could be, or an equally long one with longer sides.
-- Which short runs are joined: the shortest-first order, the choice of neighbor, and that a run which grows to the minimum is then kept.
+- Which short runs are joined: the shortest-first order, the choice of neighbor, and that a run which grows to its minimum is then kept.
 - That `may_take` is asked about the actual neighbor and scrap, which matters if your rule looks at their lengths or positions.
 - The exact numbers that `by_neighbors` gives: that a run does pick up the nearest match, and only within `look_past`.
 - Which item a `BadLength` names, and that a long list takes nowhere near quadratic time.
 
-**Checked at run time:** `run.items` panics if it's given too short a list, and so does passing a negative `minimum`, `bridge_under` or `look_past`.
+**Checked at run time:** `run.items` panics if it's given too short a list, and so does passing a negative `minimum`, `bridge_under` or `look_past`, or putting a negative number in a `Limits`.

@@ -1,0 +1,25 @@
+#!/bin/sh
+# Runs each whole program in README.md, and compares what it prints with the text that follows it.
+set -eu
+
+package=$PWD
+caller=$(mktemp -d)
+trap 'rm -rf "$caller"' EXIT
+cd "$caller"
+
+stet new . tool empty --name caller
+stet add "$package" local/streaks
+awk '
+  /^```stet/ { block = "code"; code = ""; next }
+  /^```text/ { block = "text"; count++; printf "%s", code > (count ".example"); next }
+  /^```/ { block = "" }
+  block == "code" { code = code $0 "\n" }
+  block == "text" { print > (count ".expected") }
+' "$package/README.md"
+
+for example in *.example; do
+  cp "$example" src/main.stet
+  stet build src/main.stet --dev -o caller
+  ./caller > printed
+  diff "${example%.example}.expected" printed
+done
