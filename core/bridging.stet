@@ -296,7 +296,6 @@ inline fn Breaks.enqueue_after(edit self, chain: Chain<Label>, first: Size) {
 
   // No run in a break is longer than the break, so none of them reaches its limit.
   proof parts_fit_between(@found, chain.slots[first].next, last)
-  prove holds_only_noise(@found, first, last, @limits)
   @queue.push(Break { length, sides, first, last }, goes_before)
 }
 

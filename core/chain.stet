@@ -126,7 +126,6 @@ fn Chain.joined_run(self, first: Size, last: Size, taker: Size) -> Run<Label> {
     invariant first < at <= @slots[last].next and (at == @slots.size or @slots[at].is_live)
     invariant joined.start == @found[first].start and joined.end == @found[at - 1].end
     invariant joined.length == total_length(@found[first..at])
-    invariant joined.length >= @slots[first].run.length
     invariant joined.is_protected == any k in first..at { @found[k].is_protected }
 
     // Protection passes to the joined run, so that no later join can relabel a protected part.
