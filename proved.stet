@@ -195,6 +195,14 @@ spec fn break_limit_of(
   if bridge_under is some(length) { length } else { minimum_of(label, minimum, limits) }
 }
 
+// The rule on which breaks may be bridged is stated with the package's lookups, so this shows that
+// they find the right limits.
+pub proof fn bridges_go_by_the_given_limits(limits: AllLimits<Int>, label: Int) {
+  claim limits.bridge_under(label)
+    == break_limit_of(label, limits.general_minimum, limits.general_bridge_under, limits.own)
+  claim limits.support(label) == if limits.own.get(label) is some(own) { own.support } else { 0 }
+}
+
 // The length reaches the label's minimum, and either its firm length or every other label's break
 // limit.
 spec fn is_safe(
