@@ -1,21 +1,23 @@
 # Notes
 
 ## Open questions about the spec
-None.
+- Should a correction be able to overrule a protected run, or an earlier correction? The ticket doesn't say. That would break rules 4 and 13, so it's refused. To change a correction, start again from the timeline before it.
 
 ## Rules that must always hold
 1. Joining the runs gives back my items exactly: none is lost, repeated or moved.
 2. Neighboring runs never share a label.
 3. After cleaning, no run is under its own label's minimum, unless it's protected or no neighbor may take it.
-4. A protected run is never relabeled, however long the runs on either side of it.
-5. A real run is never mistaken for noise: a found run keeps its label if it reaches its own minimum, and also either its firm length or every other label's break limit.
-6. I'm told of every item whose label changed, and of no other.
+4. A protected run is never relabeled, by cleaning or by a correction, however long the runs on either side of it.
+5. A real run is never mistaken for noise: a found run keeps its label through cleaning if it reaches its own minimum, and also either its firm length or every other label's break limit.
+6. I'm told of every item whose label cleaning changed, and of no other.
 7. A run's length is the sum of its items' lengths, and no run of a label is longer than that label's longest streak.
 8. Cleaning invents nothing: a cleaned run's label comes from one of its own items, and it's protected only if one of its parts was.
-9. No item gets a label unless a run with that label was allowed to take it.
+9. No item gets a label from cleaning unless a run with that label was allowed to take it.
 10. With a neighbor test, each run that's found passes the test with the last one before it that has its number.
 11. A break is never bridged while a shorter one could be, or an equally long one with longer sides.
 12. No break is bridged unless it's under its sides' break limit and those sides reach their support.
+13. Once a correction is made, its items come out of cleaning with the label that I gave, whatever the limits.
+14. Making a correction changes the label of no item outside its stretch.
 
 ## Other rules
 - In a tie, the earlier wins: of two scraps, two neighbors or two streaks.
@@ -38,3 +40,7 @@ None.
 - An item that ends up with the label it began with isn't reported as relabeled.
 - The longest streaks are the longest run of each label, after cleaning.
 - With a neighbor test, two runs match if the end of one and the start of the other pass the test. A run picks up the nearest earlier run that matches, but only the latest run with each number can be picked up.
+- A corrected label counts as its items' own, so cleaning goes by its limits, and treats the run as one that was found and protected.
+- A corrected stretch joins a neighbor that already has its label, and the whole run is protected. Where they met is then the middle of a run, so no later correction can start or end there.
+- A correction is refused for the first of these that applies: it's empty, it goes backwards, it reaches outside the items (even by a negative position), its start and then its end is in the middle of a run, or it holds a protected run with another label.
+- A correction doesn't ask the neighbor test again, or renumber other runs. Given a number that's in use, the stretch matches the runs with that number, whatever the test would say.
