@@ -1,19 +1,5 @@
-import streaks { Cleaned, Limits, Timeline }
-
-// "d10 w2" is an item with the label d and a length of 10, and then one with w and 2.
-fn day(legs: Str) -> Timeline<Char> {
-  streaks.by_key(
-    legs.words().list(),
-    leg => Char(leg[0]),
-    leg => leg[1..].to_int() else panic("a leg has no length"),
-  )
-}
-
-// The runs, written as a day is, and the positions of the items that were relabeled.
-fn outcome(cleaned: Cleaned<Char>) -> (Text, List<Int>) {
-  runs = cleaned.runs.map(run => "{run.label}{run.length}").join(" ")
-  (runs, cleaned.relabeled.map(change => Int(change.index)))
-}
+import streaks { Cleaned, Limits }
+import ./days { commute_limits, day, outcome }
 
 fn only(label: Char, limits: Limits) -> Map<Char, Limits> { Map.of_pairs([(label, limits)]) }
 
@@ -62,12 +48,6 @@ test "a firm length of 0 makes even a run with no length firm" {
   limits = only('w', Limits { firm_length: 0 })
   expect day("d9 s1 w0 d9").clean(0, bridge_under: 3, limits: limits).relabeled.is_empty()
 }
-
-const commute_limits: Map<Char, Limits> = Map.of_pairs([
-  ('s', Limits { minimum: 5, bridge_under: 2 }),
-  ('w', Limits { minimum: 2, firm_length: 3 }),
-  ('d', Limits { minimum: 4, bridge_under: 7, support: 6 }),
-])
 
 fn commute(legs: Str) -> Cleaned<Char> { day(legs).clean(3, limits: commute_limits) }
 
