@@ -5,6 +5,7 @@ pub module
 
 import ./core/absorbing
 import ./core/bridging
+import ./core/correcting
 import ./core/grouping
 import ./core/limits as label_limits { AllLimits }
 import ./core/report
@@ -109,6 +110,21 @@ pub fn Timeline.protecting(self, should_protect: pure fn(Run<Label>) -> Bool) ->
     runs: @runs.map(run => Run { ..run, is_protected: run.is_protected or should_protect(run) }),
     item_count: @item_count,
   }
+}
+
+// Why a correction was refused: empty, backwards, out_of_range(position), inside_run(position) or
+// protected(start).
+pub type BadCorrection = correcting.BadCorrection
+
+// Returns this timeline with the items start..end in one protected run, as if they had been found
+// with this label. A neighbor that already has the label becomes part of that run.
+//
+// The stretch has to be one or more whole runs. It can't hold a protected run with another label,
+// so a correction never undoes an earlier one.
+pub fn Timeline.correcting(self, start: Int, end: Int, label: Label) -> Timeline<Label>
+    fails BadCorrection {
+  runs = correcting.correct_stretch(@runs, @item_count, start, end, label)
+  Timeline { runs, item_count: @item_count }
 }
 
 // One label's own limits: { minimum, bridge_under, firm_length, support }. Each is optional.

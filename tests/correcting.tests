@@ -1,0 +1,126 @@
+import streaks { BadCorrection, Limits, Run }
+import ./days { commute_limits, day, outcome }
+
+// The runs, written as a day is, with a ! after each that's protected.
+fn marked(runs: [Run<Char>]) -> Text {
+  runs.map(run => "{run.label}{run.length}{if run.is_protected { "!" } else { "" }}").join(" ")
+}
+
+test "a cleaned drive is corrected to a bus ride, and the first timeline is left as it was" {
+  found = day("s30 w2 d10 s6 d8 w2 s30")
+  runs = found.clean(3, limits: commute_limits).runs
+  drive = runs[2]
+  expect (runs.size, drive.label, drive.start, drive.end) == (5, 'd', 2, 5)
+
+  corrected = found.correcting(drive.start, drive.end, 'b')
+  expect marked(corrected.runs) == "s30 w2 b24! w2 s30"
+
+  cleaned = corrected.clean(3, limits: commute_limits)
+  expect cleaned.runs == corrected.runs and cleaned.relabeled.is_empty()
+  expect marked(cleaned.longest) == "s30 b24! w2"
+  expect marked(found.runs) == "s30 w2 d10 s6 d8 w2 s30"
+}
+
+test "a short run stays once it's corrected or confirmed" {
+  label = each('w', 's')
+  corrected = day("d10 s1 d10").correcting(1, 2, label)
+  expect outcome(corrected.clean(3)) == ("d10 {label}1 d10", [])
+}
+
+test "a corrected run can take a scrap, and only the scrap is reported" {
+  cleaned = day("s9 w1 d12 s9").correcting(2, 3, 'b').clean(3)
+  expect marked(cleaned.runs) == "s9 b13! s9"
+  expect cleaned.relabeled.map(change => (change.index, change.from, change.to)) == [(1, 'w', 'b')]
+}
+
+test "a corrected run goes by its new label's limits" {
+  corrected = day("b9 s4 d4 w9").correcting(2, 3, 'b')
+  expect marked(corrected.clean(3).runs) == "b9 s4 b4! w9"
+
+  cleaned = corrected.clean(3, limits: Map.of_pairs([('b', Limits { bridge_under: 5 })]))
+  expect marked(cleaned.runs) == "b17! w9"
+  expect cleaned.relabeled.map(change => (change.index, change.from, change.to)) == [(1, 's', 'b')]
+}
+
+test "corrections can follow one another, in either order" {
+  found = day("d5 w5 s5 d5")
+  expect marked(found.correcting(0, 1, 'b').correcting(3, 4, 'c').runs) == "b5! w5 s5 c5!"
+  expect marked(found.correcting(3, 4, 'c').correcting(0, 1, 'b').runs) == "b5! w5 s5 c5!"
+}
+
+test "the whole timeline can be corrected, even if it's as long as a length can be" {
+  expect marked(day("d5 w5 s5 d5").correcting(0, 4, 'b').runs) == "b20!"
+  most = Int.max_value()
+  expect marked(day("d{most - 1} w0 s1").correcting(0, 3, 'b').runs) == "b{most}!"
+}
+
+test "a stretch joins the neighbors that already have its label" {
+  found = day("b1 d2 w4 b8")
+  expect marked(found.correcting(1, 2, 'b').runs) == "b3! w4 b8"
+  expect marked(found.correcting(2, 3, 'b').runs) == "b1 d2 b12!"
+  expect marked(found.correcting(1, 3, 'b').runs) == "b15!"
+  expect found.correcting(1, 2, 'b').correcting(0, 1, 'c') fails :inside_run(1)
+}
+
+test "a stretch that isn't some whole runs is refused" {
+  found = day("d5 d5 w5")
+  expect found.correcting(0, 1, 'b') fails :inside_run(1)
+  expect found.correcting(1, 3, 'b') fails :inside_run(1)
+  expect found.correcting(2, 2, 'b') fails :empty
+  expect found.correcting(3, 2, 'b') fails :backwards
+  expect found.correcting(2, 4, 'b') fails :out_of_range(4)
+  expect found.correcting(-1, 2, 'b') fails :out_of_range(-1)
+  expect marked(found.correcting(0, 2, 'b').runs) == "b10! w5"
+}
+
+test "a timeline with no items can't be corrected" {
+  expect day("").correcting(0, 0, 'b') fails :empty
+  expect day("").correcting(1, 0, 'b') fails :backwards
+  expect day("").correcting(0, 1, 'b') fails :out_of_range(1)
+  expect day("").correcting(-1, 0, 'b') fails :out_of_range(-1)
+}
+
+test "a stretch can only hold a protected run if that keeps its label" {
+  found = day("d5 w1 s5").protecting(run => run.label == 'w')
+  expect found.correcting(each(0, 1), each(2, 3), 'b') fails :protected(1)
+  expect marked(found.correcting(0, 3, 'w').runs) == "w11!"
+  expect marked(found.correcting(0, 1, 'b').runs) == "b5! w1! s5"
+}
+
+test "a correction can be repeated or widened, but not overruled" {
+  corrected = day("d5 w5 s5").correcting(1, 2, 'b')
+  expect corrected.correcting(1, 2, 'b').runs == corrected.runs
+  expect marked(corrected.correcting(1, 3, 'b').runs) == "d5 b10!"
+  expect corrected.correcting(1, 2, each('c', 'w')) fails :protected(1)
+}
+
+test "a refusal says why" {
+  expect "{BadCorrection.empty}" == "the stretch is empty"
+  expect "{BadCorrection.backwards}" == "the stretch ends before it starts"
+  expect "{BadCorrection.out_of_range(4)}" == "position 4 is outside the timeline"
+  expect "{BadCorrection.inside_run(1)}" == "position 1 is in the middle of a run"
+  expect "{BadCorrection.protected(2)}"
+    == "the run at position 2 is protected, and has another label"
+}
+
+fn readings(values: [Int]) -> streaks.Timeline<Int> {
+  streaks.by_neighbors(values, (a, b) => (a - b).abs() <= 1, _ => 1)
+}
+
+test "the numbers from a neighbor test can be corrected" {
+  found = readings([20, 21, 95, 22, 23])
+  expect found.runs.map(run => run.label) == [0, 1, 0]
+  cleaned = found.correcting(2, 3, 7).clean(2)
+  expect cleaned.runs.map(run => run.label) == [0, 7, 0] and cleaned.relabeled.is_empty()
+}
+
+test "a stretch that's given a number in use matches the runs that have it" {
+  cleaned = readings([20, 21, 95, 50, 51]).correcting(3, 5, 0).clean(0, bridge_under: 2)
+  expect cleaned.runs.map(run => (run.label, run.length)) == [(0, 5)]
+}
+
+test "a label can be a text" {
+  legs: List<Text> = ["walk", "drive", "drive"]
+  corrected = streaks.by_key(legs, leg => leg, _ => 1).correcting(1, 3, "bus")
+  expect corrected.runs.map(run => run.label) == ["walk", "bus"]
+}
