@@ -1,7 +1,7 @@
 // Compares the package with a slow, plain version. That one keeps a label for each item, and finds
 // all the runs again after every change.
 import random
-import streaks { Limits, Relabel, Run }
+import streaks { BadCorrection, Limits, Relabel, Run, Timeline }
 
 type Label = Int where 0 <= it <= 3
 type Small = Int where 0 <= it <= 3
@@ -128,17 +128,22 @@ fn make_moves(edit items: List<Item>, allowed: fn([Run<Label>]) -> List<Move>) {
   }
 }
 
-fn compare(items: [Item], rules: Rules) {
-  cleaned = streaks
+fn timeline_of(items: [Item]) -> Timeline<Label> {
+  streaks
     .by_key(items, item => item.label, item => item.length)
     .protecting(run => run.items(items).any(item => item.is_protected))
-    .clean(
-      rules.minimum,
-      bridge_under: rules.bridge_under,
-      prefer: (neighbor, scrap) => rules.score(neighbor, scrap),
-      may_take: (neighbor, scrap) => rules.may_take(neighbor, scrap),
-      limits: rules.limits(),
-    )
+}
+
+fn compare(items: [Item], rules: Rules) { compare_cleaning(timeline_of(items), items, rules) }
+
+fn compare_cleaning(timeline: Timeline<Label>, items: [Item], rules: Rules) {
+  cleaned = timeline.clean(
+    rules.minimum,
+    bridge_under: rules.bridge_under,
+    prefer: (neighbor, scrap) => rules.score(neighbor, scrap),
+    may_take: (neighbor, scrap) => rules.may_take(neighbor, scrap),
+    limits: rules.limits(),
+  )
 
   var expected = copy items
   make_moves(edit expected, runs => allowed_bridges(runs, rules))
@@ -265,5 +270,73 @@ test "it agrees with the model on every list of up to six items" {
       labels = List<Int>.filled_by(size, index => code / 3.pow(index) % 3)
       compare(labels.map(label => Item { label, length: 1, is_protected: false }), rules)
     }
+  }
+}
+
+fn plain_refusal(items: [Item], start: Int, end: Int, label: Label) -> BadCorrection? {
+  if end <= start {
+    return if end == start { :empty } else { :backwards }
+  }
+
+  if start < 0 or end > items.size {
+    return :out_of_range(if start < 0 { start } else { end })
+  }
+
+  for at in [start, end] {
+    if 0 < at < items.size and items[at - 1].label == items[at].label { return :inside_run(at) }
+  }
+
+  kept = try plain_runs(items)
+    .first_where(run => start <= run.start < end and run.is_protected and run.label != label)
+  :protected(kept.start)
+}
+
+// Corrects the timeline, and edits the items by hand to match.
+fn compare_correction(
+  edit timeline: Timeline<Label>,
+  edit items: List<Item>,
+  start: Int,
+  end: Int,
+  label: Label,
+) {
+  refusal = plain_refusal(items, start, end, label)
+  timeline = timeline.correcting(start, end, label) catch reason {
+    expect refusal == reason
+    return
+  }
+
+  expect refusal is none
+  for index in start..end {
+    items[index] = Item { ..items[index], label, is_protected: true }
+  }
+
+  expect timeline.runs == plain_runs(items)
+}
+
+test "corrections agree with editing the items and grouping them again" {
+  var rng = random.new(17)
+  permission = each(Permission.all)
+  for _ in 0..300 {
+    var items = List.filled_by(rng.below(30), _ => Item {
+      label: rng.below(4),
+      length: rng.below(4),
+      is_protected: rng.below(20) == 0,
+    })
+
+    var timeline = timeline_of(items)
+    for _ in 0..rng.below(12) {
+      start = rng.below(items.size + 3) - 1
+      compare_correction(edit timeline, edit items, start, start + rng.below(8) - 1, rng.below(4))
+    }
+
+    var rules = Rules {
+      minimum: rng.below(13),
+      bridge_under: draw_limit(edit rng, 12),
+      preference: Preference.all[rng.below(4)],
+      permission,
+    }
+
+    for edit own in rules.own { own = draw_own(edit rng, 12) }
+    compare_cleaning(timeline, items, rules)
   }
 }

@@ -118,3 +118,16 @@ test "breaks that one firm run blocks are cheap, however many of them overlap" {
   cleaned = bridge_within(legs + grows_firm + legs, -1, Limits { firm_length: 3 })
   expect cleaned.relabeled.map(change => change.index) == [count + 1]
 }
+
+test "a correction is cheap, however many runs it holds or leaves" {
+  labels = List<Int>.filled_by(4 * count, index => index % 2)
+  corrected = streaks.by_key(labels, label => label, _ => 1).correcting(count, 3 * count, 7)
+  expect corrected.runs.size == 2 * count + 1 and corrected.runs[count].length == 2 * count
+}
+
+test "a correction is cheap, however many items its runs hold" {
+  labels = List<Int>.filled_by(10 * count, index => index / count)
+  var corrected = streaks.by_key(labels, label => label, _ => 1)
+  for _ in 0..count { corrected = corrected.correcting(count, 9 * count, -1) }
+  expect corrected.runs.map(run => run.label) == [0, -1, 9]
+}
