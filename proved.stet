@@ -5,6 +5,7 @@
 
 part core/proofs/items
 
+import ./core/correcting { holds_stretch, joins_only_stretch }
 import ./core/limits as label_limits { AllLimits }
 import ./core/report
 import ./core/run {
@@ -31,6 +32,14 @@ pub fn protecting_any(timeline: Timeline<Int>, chosen: [Run<Int>]) -> Timeline<I
   claim never panics
 
   timeline.protecting(run => chosen.has(run))
+}
+
+pub data Correction { start: Int, end: Int, label: Int }
+
+pub fn correcting_any(timeline: Timeline<Int>, correction: Correction) -> Timeline<Int> {
+  claim never panics
+
+  timeline.correcting(correction.start, correction.end, correction.label)
 }
 
 pub type Pair = (Run<Int>, Run<Int>)
@@ -76,6 +85,24 @@ pub fn clean_by_nested_labels(
   limits: Map<NestedLabel, Limits>,
 ) -> Cleaned<NestedLabel> {
   streaks.by_key(items, item => item, _ => 1).clean(minimum, limits: limits)
+}
+
+pub fn correcting_texts(
+  timeline: Timeline<Text>,
+  start: Int,
+  end: Int,
+  label: Text,
+) -> Timeline<Text> {
+  timeline.correcting(start, end, label)
+}
+
+pub fn correcting_nested_labels(
+  timeline: Timeline<NestedLabel>,
+  start: Int,
+  end: Int,
+  label: NestedLabel,
+) -> Timeline<NestedLabel> {
+  timeline.correcting(start, end, label)
 }
 
 // A Timeline doesn't hold its items, so the claims on clean can only speak of runs. These follow
@@ -165,6 +192,57 @@ pub fn group_by_test_and_clean(
   cleaned = clean_by_any_rules(found, minimum, bridge_under, scores, allowed, limits)
   proof joining_keeps_lengths(found.runs, cleaned.runs, items)
   cleaned
+}
+
+pub fn correct_and_measure(
+  timeline: Timeline<Int>,
+  correction: Correction,
+  items: [Item],
+) -> Timeline<Int> {
+  proved require timeline.item_count == items.size
+  proved require measures(timeline.runs, items, item => item.length)
+  claim if succeeds { measures(result.runs, items, item => item.length) }
+
+  corrected = correcting_any(timeline, correction)
+  proof correcting_keeps_lengths(timeline.runs, corrected.runs, correction, items)
+  corrected
+}
+
+pub fn correct_and_clean(
+  timeline: Timeline<Int>,
+  corrections: [Correction],
+  minimum: Length,
+  bridge_under: Length?,
+  scores: Map<Pair, Int>,
+  allowed: Set<Pair>,
+  limits: Map<Int, Limits>,
+) -> Cleaned<Int> {
+  // Neither cleaning nor a later correction takes a corrected item's label away.
+  claim if succeeds {
+    every made in corrections {
+      every run in result.runs {
+        if made.start < run.end and run.start < made.end { run.label == made.label }
+      }
+    }
+  }
+
+  // No corrected item is reported as relabeled.
+  claim if succeeds {
+    every made in corrections {
+      every change in result.relabeled { not (made.start <= change.index < made.end) }
+    }
+  }
+
+  var corrected = timeline
+  for at, correction in corrections {
+    invariant every made in corrections[..at] {
+      made.start < made.end and holds_stretch(corrected.runs, made.start, made.end, made.label)
+    }
+
+    corrected = correcting_any(corrected, correction)
+  }
+
+  clean_by_any_rules(corrected, minimum, bridge_under, scores, allowed, limits)
 }
 
 // An item is reported just if it's in a run that has another label, and with those two labels.

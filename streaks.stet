@@ -123,6 +123,17 @@ pub type BadCorrection = correcting.BadCorrection
 // so a correction never undoes an earlier one.
 pub fn Timeline.correcting(self, start: Int, end: Int, label: Label) -> Timeline<Label>
     fails BadCorrection {
+  claim terminates
+  claim succeeds == correcting.can_correct(@runs, start, end, label)
+  claim if succeeds { result.item_count == @item_count }
+  claim if succeeds {
+    correcting.joins_only_stretch(@runs, result.runs, start, end)
+  }
+
+  claim if succeeds { correcting.holds_stretch(result.runs, start, end, label) }
+  claim if succeeds { correcting.keeps_outside(@runs, result.runs, start, end) }
+  claim if succeeds { keeps_protected(@runs, result.runs) }
+
   runs = correcting.correct_stretch(@runs, @item_count, start, end, label)
   Timeline { runs, item_count: @item_count }
 }

@@ -22,11 +22,13 @@ pub data Stop { name: Text, floor: Int }
 
 fn main() {
   words = Env.args().map(word => "{word}")
-  cleaned = streaks.by_key(words, word => $label, _ => 1).clean(minimum: 2)
-  Console.print("{cleaned.runs.map(run => run.length)}")
+  found = streaks.by_key(words, word => $label, _ => 1)
+  cleaned = found.clean(minimum: 2)
+  confirmed = found.correcting(2, 3, found.runs[1].label).clean(minimum: 2)
+  Console.print("{cleaned.runs.map(run => run.length)} {confirmed.runs.map(run => run.length)}")
 }
 END
 
   stet release
-  test "$(out/main drive drive walk drive)" = "[4]"
+  test "$(out/main drive drive walk drive)" = "[4] [2, 2]"
 done

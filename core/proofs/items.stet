@@ -7,7 +7,25 @@ proof fn joining_keeps_lengths(found: [Run<Int>], cleaned: [Run<Int>], items: [I
   require joins_whole_runs(found, cleaned)
   claim measures(cleaned, items, item => item.length)
 
-  prove every from in 0..found.size {
+  all_lengths_add_up(found, items)
+}
+
+proof fn correcting_keeps_lengths(
+  found: [Run<Int>],
+  corrected: [Run<Int>],
+  correction: Correction,
+  items: [Item],
+) {
+  require covers(found, items.size), measures(found, items, item => item.length)
+  require joins_only_stretch(found, corrected, correction.start, correction.end)
+  claim measures(corrected, items, item => item.length)
+
+  all_lengths_add_up(found, items)
+}
+
+proof fn all_lengths_add_up(found: [Run<Int>], items: [Item]) {
+  require covers(found, items.size), measures(found, items, item => item.length)
+  claim every from in 0..found.size {
     every last in from..found.size {
       found[from].start <= found[last].end <= items.size
         and total_length(found[from..last + 1])
