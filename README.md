@@ -39,6 +39,7 @@ demo/main.stet is a longer example. `stet build demo/main.stet -o tmp/demo` buil
 | `by_key(items, label_of, length_of)` | Groups adjacent items that have equal labels. A label is anything that can be a Map's key. |
 | `by_neighbors(items, belong_together, length_of, look_past = 1)` | Keeps a run going while `belong_together(previous, next)` is true, and labels the runs with numbers. |
 | `timeline.protecting(test)` | Returns a timeline in which the runs that pass the test can't be relabeled. |
+| `timeline.correcting(start, end, label)` | Returns a timeline in which that stretch is [corrected by hand](#correcting-a-stretch-by-hand). |
 
 Each returns a `Timeline`, whose `runs` you can read. A `Run` has a `label`, the positions `start..end`, a `length` and `is_protected`, and `run.items(items)` is its slice of your items.
 
@@ -128,11 +129,69 @@ Firm length and support only stop bridges. A firm run isn't protected, and any r
 
 Every limit goes by runs as they stand. So a run can grow firm, a break gets another turn when a side grows, and a scrap that's taken is judged by its taker's minimum from then on. The order is by plain length, across all labels.
 
+## Correcting a stretch by hand
+Some mistakes are too long for any limit to mend. Here the rider sees a drive in the cleaned day, and says that it was a bus ride:
+
+```stet
+import local/streaks
+
+type Activity = still | walking | driving | bus
+data Leg { activity: Activity, minutes: Int }
+
+fn main() {
+  legs = [
+    Leg { activity: :walking, minutes: 6 },
+    Leg { activity: :driving, minutes: 10 },
+    Leg { activity: :still, minutes: 2 },
+    Leg { activity: :driving, minutes: 8 },
+    Leg { activity: :walking, minutes: 4 },
+  ]
+
+  timeline = streaks.by_key(legs, leg => leg.activity, leg => leg.minutes)
+  ride = timeline.clean(minimum: 3).runs[1]
+  Console.print("correcting {ride.length} minutes of {ride.label}")
+
+  corrected = timeline.correcting(ride.start, ride.end, :bus) catch reason {
+    Console.print("can't correct that: {reason}")
+    return
+  }
+
+  cleaned = corrected.clean(minimum: 3)
+  for run in cleaned.runs { Console.print("{run.label} for {run.length} minutes") }
+  Console.print("{cleaned.relabeled.size} legs relabeled")
+}
+```
+```text
+correcting 20 minutes of driving
+walking for 6 minutes
+bus for 20 minutes
+walking for 4 minutes
+0 legs relabeled
+```
+
+`correcting` returns a new timeline, in which the stretch lies in one protected run with your label. From then on that run counts as found, so cleaning goes by your label's limits, and doesn't report its items as relabeled. The stretch may be one run or several, and giving a run the label that it already has confirms it.
+
+A neighbor that already has your label becomes part of the same run. So it's protected too, and a later correction can't start or end where they met.
+
+A correction that can't be made fails with a `BadCorrection`:
+
+| Case | Meaning |
+|-|-|
+| `empty` | The start and the end are equal. |
+| `backwards` | The end comes before the start. |
+| `out_of_range(position)` | The start is negative, or the end is past the timeline's. |
+| `inside_run(position)` | The start or the end is in the middle of one of this timeline's runs. |
+| `protected(start)` | The stretch holds a protected run with another label, which starts there. |
+
+So you can make one correction after another, but none can overrule an earlier one. To change your mind, start again from the timeline that you had before.
+
 ## Speed
 Cleaning n runs takes about n log n steps, with or without limits: bench/main.stet cleans two million noisy items in a few seconds. These can make it quadratic:
 - A `may_take` or `prefer` that reads the scrap's items, like the one above, if scraps hold many thousands of items.
 - A `may_take` that blocks a break of thousands of runs at a different run each time, as when thousands of labels recur around it and each refuses its own.
 - A `look_past` in the thousands, since each run may be tested against that many.
+
+A correction takes about n steps, however many items the runs hold.
 
 ## What's proved
 Of finding runs:
@@ -141,6 +200,12 @@ Of finding runs:
 - `by_key` puts each item in a run with that item's label.
 - `by_neighbors` cuts where the test fails, and nowhere else. A run only reuses a number if its first item passes the test with the last item before it that has that number.
 - `protecting` protects the runs that pass its test, and changes nothing else.
+
+Of correcting:
+- A correction is made exactly when its stretch is one or more whole runs, and none of them is protected with another label.
+- The stretch then lies in one protected run with your label. No item outside the stretch gets another label, and each run outside that one is left as it was.
+- Joining the runs still gives back the items, neighbors still differ, and each run's length is still the sum of its items' lengths. Protected items keep their labels and their protection.
+- After any number of corrections, the items of each come out of cleaning with its label, whatever the limits, and none is reported as relabeled.
 
 Of cleaning, with any limits:
 - Each cleaned run is made of whole runs that were found. Its length is the sum of its items' lengths, its label is that of one of those runs, and it's protected exactly if one of them was.
@@ -151,9 +216,9 @@ Of cleaning, with any limits:
 - `relabeled` has every item whose label changed, once each and in order, with the right labels, and has no others.
 - `longest` has exactly one run for each label that's left, which is its longest, and they come longest first. The earlier run wins each tie.
 
-Grouping, protecting and cleaning never panic, unless your closure does or memory runs out, and cleaning always ends.
+Grouping, protecting, correcting and cleaning never panic, unless your closure does or memory runs out, and correcting and cleaning always end.
 
-**Where the proofs stop.** They're checked for Int labels, with any limits, and closures that look up their answers in arbitrary tables. proved.stet does that, and follows the items all the way from grouping to the cleaned result. It also checks Texts and nested labels, with any limits and the default for each other option. `stet prove` checks the demo by itself too, and notes that its default `may_take` makes three claims empty, and that it doesn't build the invariants of `by_neighbors`. `stet prove proved.stet` proves those.
+**Where the proofs stop.** They're checked for Int labels, with any limits, and closures that look up their answers in arbitrary tables. proved.stet does that, and follows the items all the way from grouping to the cleaned result. It also checks Texts and nested labels, with any limits and the default for each other option. `stet prove` checks the demo by itself too, and notes that its default `may_take` makes three claims empty, and that it doesn't build the invariants of `by_neighbors` or a step of `correcting`. `stet prove proved.stet` proves those.
 
 Your own release proves some of the claims again, for your labels. If you change a proof in core/, run slow/release_every_kind_of_label.sh to see that users can still release.
 
@@ -164,6 +229,6 @@ Your own release proves some of the claims again, for your labels. If you change
 - Which short runs are joined: the shortest-first order, the choice of neighbor, and that a run which grows to its minimum is then kept.
 - That `may_take` is asked about the actual neighbor and scrap, which matters if your rule looks at their lengths or positions.
 - The exact numbers that `by_neighbors` gives: that a run does pick up the nearest match, and only within `look_past`.
-- Which item a `BadLength` names, and that a long list takes nowhere near quadratic time.
+- Which item a `BadLength` names, which reason a `BadCorrection` gives, and that a long list takes nowhere near quadratic time.
 
 **Checked at run time:** `run.items` panics if it's given too short a list, and so does passing a negative `minimum`, `bridge_under` or `look_past`, or putting a negative number in a `Limits`.
