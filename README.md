@@ -210,25 +210,26 @@ Of correcting:
 Of cleaning, with any limits:
 - Each cleaned run is made of whole runs that were found. Its length is the sum of its items' lengths, its label is that of one of those runs, and it's protected exactly if one of them was.
 - No run is left under its own label's minimum, unless it's protected or no neighbor may take it.
-- A protected run is never relabeled, and nor is a found run that reaches its own minimum, and also either its firm length or every other label's break limit.
-- No break is bridged unless it's under its sides' break limit and those sides reach their support.
-- A run only gets a new label if `may_take` lets some run with that label take some run that holds it. So a rule that refuses a label to any scrap with a certain item in it, like the one above, is never broken.
+- A protected run is never relabeled.
+- Nor is a run that was long enough when it was found. It has to reach its own minimum, and also either its firm length or every other label's break limit.
+- No break is bridged unless it's under its sides' break limit and those sides reach their support. That's proved of the bridging step alone, and absorbing a scrap can still join those sides.
+- An item never gets a label that `may_take` refuses to every scrap with that item in it, as in ["never turn a still leg into driving"](#cleaning-them). Other kinds of rule are only tested.
 - `relabeled` has every item whose label changed, once each and in order, with the right labels, and has no others.
 - `longest` has exactly one run for each label that's left, which is its longest, and they come longest first. The earlier run wins each tie.
 
-Grouping, protecting, correcting and cleaning never panic, unless your closure does or memory runs out, and correcting and cleaning always end.
+Grouping, protecting, correcting and cleaning never panic, unless your closure does, memory runs out or you pass a negative limit. Correcting and cleaning always end.
 
-**Where the proofs stop.** They're checked for Int labels, with any limits, and closures that look up their answers in arbitrary tables. proved.stet does that, and follows the items all the way from grouping to the cleaned result. It also checks Texts and nested labels, with any limits and the default for each other option. `stet prove` checks the demo by itself too, and notes that its default `may_take` makes three claims empty, and that it doesn't build the invariants of `by_neighbors` or a step of `correcting`. `stet prove proved.stet` proves those.
-
-Your own release proves some of the claims again, for your labels. If you change a proof in core/, run slow/release_every_kind_of_label.sh to see that users can still release.
+**Where the proofs stop.** All of that is proved for Int labels, with any limits and any closures. For Texts and nested labels, the proofs cover what one call of `by_key`, `correcting` or `clean` returns, with any limits and the default for each other option, but not that it never panics. Your own release proves some of the claims again, for your labels.
 
 **Only tested,** mostly against slow, plain models:
 - That no break that could be bridged is left when absorbing starts. The proofs would allow bridging nothing.
-- That a run blocks a break if it only grew firm through a bridge.
+- That a run blocks a break if it only grew firm through a bridge, and that `clean` hands your `support` to the bridging step.
 - The order of bridging: that a break is never bridged while a shorter one could be, or an equally long one with longer sides.
 - Which short runs are joined: the shortest-first order, the choice of neighbor, and that a run which grows to its minimum is then kept.
-- That `may_take` is asked about the actual neighbor and scrap, which matters if your rule looks at their lengths or positions.
+- That a `may_take` is obeyed if it goes by the scrap's label, by either run's length or protection, or by where the neighbor is.
 - The exact numbers that `by_neighbors` gives: that a run does pick up the nearest match, and only within `look_past`.
 - Which item a `BadLength` names, which reason a `BadCorrection` gives, and that a long list takes nowhere near quadratic time.
 
 **Checked at run time:** `run.items` panics if it's given too short a list, and so does passing a negative `minimum`, `bridge_under` or `look_past`, or putting a negative number in a `Limits`.
+
+**To check the proofs,** run `stet prove`. It notes a few claims that the demo alone doesn't reach or leaves empty, and `stet prove proved.stet` proves those. If you change a proof in core/, run slow/release_every_kind_of_label.sh to see that users can still release.
