@@ -18,3 +18,29 @@ Each of these does what README.md or NOTES.md says, but could hurt a user. The l
 4. **Blips can still chop a drive in two.** `d4 w2 d1 w2 d4` becomes d 4, w 5, d 4.
 5. **By default, a spike of two unlike readings isn't bridged.** If readings within 1 belong together, `20 20 20 95 60 20 20 20` is cleaned into runs of 5 and 3. A `look_past` of 2 gives one run of 8.
 6. **The quadratic cases take seconds at 100,000 runs.** With 40,000 labels on both sides of two runs, and each label refusing one of the two, cleaning took 10 s. Grouping 100,000 unlike readings with a `look_past` as large took 8 s.
+
+## 2027-01-06, a second review, at d5038ca
+**One small bug, which shows at build time. No wrong answer was found.**
+
+### The bug
+**A `Str` label is refused, though README.md allows it.**
+- Input: `streaks.by_key("d\nd\nw\nd".lines(), line => line, _ => 1)`.
+- Right answer: the runs d, w and d. README.md says "A label is anything that can be a Map's key", and the same lines work as the keys of a `Map<Str, Int>`.
+- What happened: the caller doesn't build, with "`streaks.by_key` needs a type that is Owned, and `Str` isn't". With `line => "{line}"` it works.
+
+### What I tried
+- The package built for JavaScript and for WebAssembly, against a new model of my own, with no difference. Half of the cases had their lengths and limits multiplied by 2^53 - 1.
+  - All 300,577 timelines of up to 7 runs, 4 labels and lengths from 0 to 2, each with and without a `may_take`.
+  - 300,000 random ones, mostly of zero lengths, with each label's limits and a `may_take` whose answer changes erratically as either run grows.
+- A search for slow cleaning, over 12,000 lists made of patterns that repeat 5,000 times, with protection, firm lengths, support and rules on length. The slowest took 44 ms. 400,000 labels chosen to hash badly took under 1 s.
+- Optional labels, a correction to `none`, NaN readings, a result written as JSON, and forging a `Timeline`, which is refused.
+- Releasing callers that have `must` lines, and `stet prove deps` in a caller, which passes.
+
+### For the owner to decide
+None of these breaks a written rule, but each could hurt a user. The likeliest are first, and the minimum is 3.
+
+1. **Raising one label's minimum can erase another label's long run.** `w40 s1 d25 s1 w40` is cleaned into w 41, d 25, w 41. Give s a minimum of 30, to ignore short stops, and it becomes w 107. That minimum is also s's break limit, so the two blips bridge over the drive. Passing `bridge_under: 3` keeps it. Should a label's break limit follow its own minimum?
+2. **README.md's cure for blips can erase a noisy trip.** `s30 w1 d2 w1 d2 w1 d2 s30` is cleaned into s 31, d 8, s 30. With the suggested `neighbor.length >= 3`, it becomes s 69. README.md only warns of a list with no run that long.
+3. **A label with no length at all can get a streak.** `s30 d0 w2 d0 c2 d0 s30` becomes s 30, d 4, s 30, though no time was spent driving.
+4. **Reading the neighbor's items can be quadratic too.** README.md only warns of reading the scrap's. With a `prefer` that sums a score over `neighbor.items(…)`, 100,000 unlike labels took 1.6 s, and 400,000 took 29 s. A long drive with 10% noise stayed fast.
+5. **A caller with `must not panic` can't release** if it calls `correcting` and `clean`. Both calls are refused, even with Int labels, for which README.md says that they're proved never to panic. A caller with `must only panic explicitly` was released.
