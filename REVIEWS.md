@@ -44,3 +44,23 @@ None of these breaks a written rule, but each could hurt a user. The likeliest a
 3. **A label with no length at all can get a streak.** `s30 d0 w2 d0 c2 d0 s30` becomes s 30, d 4, s 30, though no time was spent driving.
 4. **Reading the neighbor's items can be quadratic too.** README.md only warns of reading the scrap's. With a `prefer` that sums a score over `neighbor.items(…)`, 100,000 unlike labels took 1.6 s, and 400,000 took 29 s. A long drive with 10% noise stayed fast.
 5. **A caller with `must not panic` can't release** if it calls `correcting` and `clean`. Both calls are refused, even with Int labels, for which README.md says that they're proved never to panic. A caller with `must only panic explicitly` was released.
+
+## 2027-01-07, a third review, at d789ab8
+**No new bug found.** The code and README.md haven't changed since the second review, so its `Str` bug is still open.
+
+### What I tried
+- A million random days, half with README.md's commute limits. I confirmed each cleaned run, or corrected it to a new label, and cleaned again. The stretch always kept the label that I gave.
+- Changes that shouldn't matter, and didn't: splitting legs into minutes, renaming labels, limits that repeat the general ones, and `by_neighbors` with `==` and a long `look_past`.
+- 200,000 days built from a known answer, with blips inside their runs. Each came back exactly.
+- Labels such as `()`, a Decimal, an i128, a Box, an `Int??`, a list of empty Texts and a `Run`. `Limits` read from JSON, where a negative one is refused without a panic.
+- Releasing callers that clean inside `may_take`, share a timeline between tasks, keep a generic undo history, or prove their own claims from the package's. Also a package that wraps this one, which I called from Python.
+- Random walks, ramps and sawtooths of up to 1.6 million items, with very large minimums, and rules on nearby labels or positions. None was quadratic, and the slowest took 8 s.
+
+### For the owner to decide
+Each of these could hurt a user. The likeliest are first, and the minimum is 3.
+
+1. **Confirming or correcting one run can erase the run beside it.** With the commute limits, `d20 w1 s6 d3 w10` is cleaned into d 21, s 6, w 13. Confirm that drive at 0..2, and cleaning gives d 30, w 10. The stop is gone, though the rider only agreed with what was shown. With no label's own limits, `s2 d2 w1 s30` gives d 4, s 31, and confirming the s at 2..4 gives s 35. About 1% of confirmations in my noisy days changed a cleaned label outside the stretch. Rule 14 holds, since it's the next cleaning that does it. Should README.md warn of this?
+2. **A cleaned day can still hold a short break.** With the commute limits, `d30 s4 w2 s1 d30` becomes d 34, w 2, d 31, though `d30 w2 d30` becomes one drive. So a two-minute walk still chops the drive in two. NOTES.md says that bridging isn't tried again after absorbing. Should it be?
+3. **A caller with `must only panic explicitly` can't release a plain `run.items(items)`,** for a cleaned run or in README.md's `careful` example. The release can't prove that the run lies within the items. For a cleaned run, testing `run.start <= run.end <= items.size` first gets it released.
+4. **Cleaning takes time for each item, though README.md only counts runs.** Five runs with nothing to relabel took under 1 ms with 1,000 items, and 0.1 to 0.2 s with 30 million. It would show in a program that cleans again after each correction.
+5. **A package that wraps this one can't pass a `BadLength` on to Python.** Its release is refused with "It fails with a type that isn't pub, or that's in a private module". Failing with a type of its own works, and a release for JavaScript passes as it is.
