@@ -96,3 +96,12 @@ test "any limit can be as large as a length can be" {
   expect outcome(day("d{most - 1} w0 d1").clean(0, limits: limits)) == ("d{most}", [1])
   expect outcome(day("d{most - 2} w0 d1").clean(0, limits: limits)) == ("w{most - 1}", [0, 2])
 }
+
+test "a minimum that ignores short stops doesn't erase the drive between two of them" {
+  limits = only('s', Limits { minimum: 30 })
+  cleaned = day("w40 s1 d25 s1 w40").clean(3, limits: limits)
+  expect outcome(cleaned) == ("w41 d25 w41", [1, 3])
+  expect cleaned.relabeled.all(change => change.from == 's' and change.to == 'w')
+  expect outcome(day("s40 d25 s40").clean(3, limits: limits)) == ("s40 d25 s40", [])
+  expect outcome(day("s20 d2 s20 w9").clean(3, limits: limits)) == ("s42 w9", [1])
+}
