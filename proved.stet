@@ -62,6 +62,16 @@ pub fn clean_by_any_rules(
     }
   }
 
+  // Unless a break limit is given, no label's minimum can cost another label a real run.
+  claim if gives_no_break_limit(bridge_under, limits) {
+    every run in result.runs {
+      every part in timeline.runs {
+        is_real = part.length >= minimum and part.length >= minimum_of(part.label, minimum, limits)
+        if is_real and part.start < run.end and run.start < part.end { run.label == part.label }
+      }
+    }
+  }
+
   timeline.clean(
     minimum,
     bridge_under,
@@ -255,6 +265,10 @@ spec fn reports_changes(changes: [Relabel<Int>], runs: [Run<Int>], items: [Item]
         }
     }
   }
+}
+
+spec fn gives_no_break_limit(bridge_under: Length?, limits: Map<Int, Limits>) -> Bool {
+  bridge_under is none and every _, own in limits { own.bridge_under is none }
 }
 
 // These two restate which limit applies, so that the claims here don't rest on the package's own
