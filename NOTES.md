@@ -18,13 +18,14 @@
 12. No break is bridged unless it's under its sides' break limit and those sides reach their support.
 13. Once a correction is made, its items come out of cleaning with the label that I gave, whatever the limits.
 14. Making a correction changes the label of no item outside its stretch.
+15. If I give no break limit, a found run that reaches both its own minimum and the general minimum keeps its label through cleaning.
 
 ## Other rules
 - In a tie, the earlier wins: of two scraps, two neighbors or two streaks.
 - Of equally long breaks, the one whose two sides have the greater total length goes first, even if one lies inside the other. If the totals are equal too, it's the one that ends first.
 - A break's sides are its two matching runs. They're measured by length and as they stand, so one that an earlier bridge made longer counts at its new length.
 - A break is short if it's under the break limit of its sides' label. It may be several runs, and is measured by their total length.
-- A label's minimum is its own, or else the general one. Its break limit is its own, even if the general one is 0, or else the general one, or else that label's minimum.
+- A label's minimum is its own, or else the general one. Its break limit is its own, even if the general one is 0, or else the general one, or else the smaller of that label's minimum and the general minimum.
 - Firm length and support only stop bridges. A firm run under its minimum is still a scrap, and isn't reported as protected.
 - Every limit goes by runs as they stand. A run can grow firm, a side can grow to give support, and a scrap that's taken is judged by its taker's minimum.
 - Breaks, and then scraps, go in order of plain length across all labels, however far each is from its limit.

@@ -119,7 +119,7 @@ leg 3 was still
 | Limit | If it's unsaid | Meaning |
 |-|-|-|
 | `minimum` | the general `minimum` | A run with this label is a scrap if it's shorter than this. |
-| `bridge_under` | the general `bridge_under` if you gave one, or else this label's minimum | The *break limit*. A break between two runs with this label is short if it's under this. |
+| `bridge_under` | the general `bridge_under` if you gave one, or else the smaller of this label's minimum and the general one | The *break limit*. A break between two runs with this label is short if it's under this. |
 | `firm_length` | none | A run with this label that reaches this length blocks any break that it lies in. |
 | `support` | 0 | A break between two runs with this label is only bridged if they reach this length together. |
 
@@ -212,6 +212,7 @@ Of cleaning, with any limits:
 - No run is left under its own label's minimum, unless it's protected or no neighbor may take it.
 - A protected run is never relabeled.
 - Nor is a run that was long enough when it was found. It has to reach its own minimum, and also either its firm length or every other label's break limit.
+- So if you give no break limit, a found run that reaches both its own minimum and the general one keeps its label.
 - No break is bridged unless it's under its sides' break limit and those sides reach their support. That's proved of the bridging step alone, and absorbing a scrap can still join those sides.
 - An item never gets a label that `may_take` refuses to every scrap with that item in it, as in ["never turn a still leg into driving"](#cleaning-them). Other kinds of rule are only tested.
 - `relabeled` has every item whose label changed, once each and in order, with the right labels, and has no others.

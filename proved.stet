@@ -284,7 +284,8 @@ spec fn break_limit_of(
   limits: Map<Int, Limits>,
 ) -> Int {
   if limits.get(label) is some(own) and own.bridge_under is some(length) { return length }
-  if bridge_under is some(length) { length } else { minimum_of(label, minimum, limits) }
+  if bridge_under is some(length) { return length }
+  min(minimum_of(label, minimum, limits), minimum)
 }
 
 // The rule on which breaks may be bridged is stated with the package's lookups, so this shows that

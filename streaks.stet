@@ -160,7 +160,7 @@ pub data Cleaned<Label> {
 // - may_take(neighbor, scrap) says whether a neighbor is allowed to take a scrap, or a run in a
 //   break. It sees the runs as they stand, so either may hold items that began with other labels.
 // - limits gives any label limits of its own, which outrank minimum and bridge_under. If neither
-//   bridge_under is given, a label's breaks go by that label's minimum.
+//   bridge_under is given, a label's breaks go by the smaller of its minimum and the general one.
 pub fn Timeline.clean(
   self,
   minimum: Length,

@@ -35,7 +35,8 @@ pub fn AllLimits.minimum(self, label: Label) -> Length {
 }
 
 pub fn AllLimits.bridge_under(self, label: Label) -> Length {
-  @own_of(label).bridge_under else @general_bridge_under else @minimum(label)
+  // A large minimum for one label mustn't let its blips bridge over another label's real runs.
+  @own_of(label).bridge_under else @general_bridge_under else min(@minimum(label), @general_minimum)
 }
 
 pub fn AllLimits.support(self, label: Label) -> Length { @own_of(label).support }

@@ -9,10 +9,11 @@ test "the shorter scrap goes first, and is then judged by its taker's minimum" {
   expect outcome(day("w2 s4 d9").clean(0, limits: limits)) == ("d15", [0, 1])
 }
 
-test "a label's break limit is its own, or else the general one, or else its minimum" {
+test "a label's break limit is its own, or else the general one, or else the smaller minimum" {
   drive = day("d9 s4 d9")
   limits = only('d', Limits { minimum: 5 })
-  expect outcome(drive.clean(3, limits: limits)) == ("d22", [1])
+  expect outcome(drive.clean(3, limits: limits)) == ("d9 s4 d9", [])
+  expect outcome(drive.clean(3, bridge_under: 5, limits: limits)) == ("d22", [1])
   expect outcome(drive.clean(3, bridge_under: 2, limits: limits)) == ("d9 s4 d9", [])
 
   with_own = only('d', Limits { minimum: 5, bridge_under: 5 })
@@ -104,4 +105,18 @@ test "a minimum that ignores short stops doesn't erase the drive between two of 
   expect cleaned.relabeled.all(change => change.from == 's' and change.to == 'w')
   expect outcome(day("s40 d25 s40").clean(3, limits: limits)) == ("s40 d25 s40", [])
   expect outcome(day("s20 d2 s20 w9").clean(3, limits: limits)) == ("s42 w9", [1])
+}
+
+test "a break limit that's given is obeyed, even if it erases a drive" {
+  found = day("w40 s1 d25 s1 w40")
+  own = found.clean(3, limits: only('s', Limits { minimum: 30, bridge_under: 30 }))
+  general = found.clean(3, bridge_under: 30, limits: only('s', Limits { minimum: 30 }))
+  expect outcome(own) == ("w107", [1, 2, 3]) and general == own
+}
+
+test "a minimum under the general one lowers the break limit of that label alone" {
+  var limits = only('d', Limits { minimum: 2 })
+  expect outcome(day("w9 d2 w9").clean(3, limits: limits)) == ("w20", [1])
+  limits['w'] = Limits { minimum: 2 }
+  expect outcome(day("w9 d2 w9").clean(3, limits: limits)) == ("w9 d2 w9", [])
 }

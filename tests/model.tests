@@ -34,7 +34,7 @@ fn Rules.minimum_of(self, label: Label) -> Int { @own_of(label).minimum else @mi
 fn Rules.break_limit_of(self, label: Label) -> Int {
   if @own_of(label).bridge_under is some(limit) { return limit }
   if @bridge_under is some(limit) { return limit }
-  @minimum_of(label)
+  if @minimum_of(label) < @minimum { @minimum_of(label) } else { @minimum }
 }
 
 fn Rules.is_firm(self, run: Run<Label>) -> Bool {
