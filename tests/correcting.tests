@@ -62,6 +62,25 @@ test "a stretch joins the neighbors that already have its label" {
   expect found.correcting(1, 2, 'b').correcting(0, 1, 'c') fails :inside_run(1)
 }
 
+test "a neighbor that a correction joined can still be corrected" {
+  found = day("d10 b1 w20")
+  expect found.clean(3).runs.map(run => (run.start, run.end)) == [(0, 1), (1, 3)]
+
+  joined = found.correcting(0, 1, 'b')
+  expect marked(joined.runs) == "b11! w20"
+
+  corrected = joined.correcting(1, 3, 'c')
+  expect marked(corrected.runs) == "b10! c21!"
+  expect corrected.runs == found.correcting(1, 3, 'c').correcting(0, 1, 'b').runs
+  expect outcome(corrected.clean(3)) == ("b10 c21", [])
+}
+
+test "two runs can swap their labels, in either order" {
+  found = day("d10 w10")
+  expect marked(found.correcting(0, 1, 'w').correcting(1, 2, 'd').runs) == "w10! d10!"
+  expect marked(found.correcting(1, 2, 'd').correcting(0, 1, 'w').runs) == "w10! d10!"
+}
+
 test "a stretch that isn't some whole runs is refused" {
   found = day("d5 d5 w5")
   expect found.correcting(0, 1, 'b') fails :inside_run(1)
