@@ -42,6 +42,15 @@ pub fn correcting_any(timeline: Timeline<Int>, correction: Correction) -> Timeli
   timeline.correcting(correction.start, correction.end, correction.label)
 }
 
+// One correction never blocks another that it doesn't overlap.
+pub fn correct_both(timeline: Timeline<Int>, first: Correction, second: Correction) {
+  proved require first.end <= second.start or second.end <= first.start
+  claim succeeds
+    == (correcting_any(timeline, first) succeeds and correcting_any(timeline, second) succeeds)
+
+  _ = correcting_any(correcting_any(timeline, first), second)
+}
+
 pub type Pair = (Run<Int>, Run<Int>)
 
 pub fn clean_by_any_rules(

@@ -1,4 +1,5 @@
-import streaks { BadCorrection, Limits, Run }
+import random
+import streaks { BadCorrection, Limits, Run, Timeline }
 import ./days { commute_limits, day, outcome }
 
 // The runs, written as a day is, with a ! after each that's protected.
@@ -142,4 +143,56 @@ test "a label can be a text" {
   legs: List<Text> = ["walk", "drive", "drive"]
   corrected = streaks.by_key(legs, leg => leg, _ => 1).correcting(1, 3, "bus")
   expect corrected.runs.map(run => run.label) == ["walk", "bus"]
+}
+
+data Correction { start: Int, end: Int, label: Char }
+
+fn draw_label(edit rng: random.Rng) -> Char { Char("bdw"[rng.below(3)]) }
+
+// Few labels and short runs, so that most corrections join a neighbor.
+fn draw_day(edit rng: random.Rng) -> Timeline<Char> {
+  legs = List<Text>.filled_by(rng.below(16), _ => "{draw_label(edit rng)}{rng.below(8)}")
+  pinned = rng.below(16)
+  day(legs.join(" ")).protecting(run => run.start == pinned)
+}
+
+// Corrections that don't overlap, each of which could be made alone.
+fn draw_corrections(edit rng: random.Rng, timeline: Timeline<Char>) -> List<Correction> {
+  var corrections = List<Correction>(), start = 0
+  while start < timeline.item_count {
+    next = Correction { start, end: start + 1 + rng.below(3), label: draw_label(edit rng) }
+    _ = timeline.correcting(next.start, next.end, next.label) catch _ {
+      start += 1
+      continue
+    }
+
+    if rng.below(4) > 0 { corrections.push(next) }
+    start = next.end
+  }
+
+  corrections
+}
+
+fn corrected_by(timeline: Timeline<Char>, corrections: [Correction]) -> Timeline<Char> {
+  var corrected = timeline
+  for next in corrections {
+    corrected = corrected.correcting(next.start, next.end, next.label)
+  }
+
+  corrected
+}
+
+test "corrections that don't overlap can be made in any order, and give the same timeline" {
+  var rng = random.new(27)
+  for _ in 0..1000 {
+    // The later rounds start from a timeline that's been corrected already.
+    var timeline = draw_day(edit rng)
+    for _ in 0..3 {
+      var corrections = draw_corrections(edit rng, timeline)
+      in_order = corrected_by(timeline, corrections)
+      rng.shuffle(edit corrections)
+      expect corrected_by(timeline, corrections) == in_order
+      timeline = corrected_by(timeline, corrections.first_items(2))
+    }
+  }
 }
