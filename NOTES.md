@@ -1,13 +1,13 @@
 # Notes
 
 ## Open questions about the spec
-- Should a correction be able to overrule a protected run, or an earlier correction? The ticket doesn't say. That would break rules 4 and 13, so it's refused. To change a correction, start again from the timeline before it.
+- Is it all right that a pattern which takes a Timeline apart has to end in `..`, as `Timeline { runs, .. }` does? A timeline has a private field, to remember where joined runs met, and Stet refuses a pattern that doesn't allow for it. So a caller who wrote `Timeline { runs, item_count } = …` needs that edit.
 
 ## Rules that must always hold
 1. Joining the runs gives back my items exactly: none is lost, repeated or moved.
 2. Neighboring runs never share a label.
 3. After cleaning, no run is under its own label's minimum, unless it's protected or no neighbor may take it.
-4. A protected run is never relabeled, by cleaning or by a correction, however long the runs on either side of it.
+4. Cleaning never relabels a protected run, however long the runs on either side of it. Nothing relabels an item that I corrected or protected myself.
 5. A real run is never mistaken for noise: a found run keeps its label through cleaning if it reaches its own minimum, and also either its firm length or every other label's break limit.
 6. I'm told of every item whose label cleaning changed, and of no other.
 7. A run's length is the sum of its items' lengths, and no run of a label is longer than that label's longest streak.
@@ -19,6 +19,7 @@
 13. Once a correction is made, its items come out of cleaning with the label that I gave, whatever the limits.
 14. Making a correction changes the label of no item outside its stretch.
 15. If I give no break limit, a found run that reaches both its own minimum and the general minimum keeps its label through cleaning.
+16. Corrections that could each be made alone, and whose stretches don't overlap, can all be made in any order, and give the same runs.
 
 ## Other rules
 - In a tie, the earlier wins: of two scraps, two neighbors or two streaks.
@@ -42,6 +43,8 @@
 - The longest streaks are the longest run of each label, after cleaning.
 - With a neighbor test, two runs match if the end of one and the start of the other pass the test. A run picks up the nearest earlier run that matches, but only the latest run with each number can be picked up.
 - A corrected label counts as its items' own, so cleaning goes by its limits, and treats the run as one that was found and protected.
-- A corrected stretch joins a neighbor that already has its label, and the whole run is protected. Where they met is then the middle of a run, so no later correction can start or end there.
-- A correction is refused for the first of these that applies: it's empty, it goes backwards, it reaches outside the items (even by a negative position), its start and then its end is in the middle of a run, or it holds a protected run with another label.
+- A correction may start or end inside a joined run that I protected, if it keeps that run's label. A refusal then still names where that run starts, even if that's before the stretch.
+- `protecting` asks its test about a joined run, though that already shows as protected. It doesn't ask about any other protected run.
+- Two timelines with the same runs are only equal if they'd also answer every correction alike.
+- A correction is refused for the first of these that applies: it's empty, it goes backwards, it reaches outside the items (even by a negative position), its start and then its end is in the middle of a found run or an earlier correction's stretch, or it would relabel something that I corrected or protected.
 - A correction doesn't ask the neighbor test again, or renumber other runs. Given a number that's in use, the stretch matches the runs with that number, whatever the test would say.

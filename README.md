@@ -171,7 +171,9 @@ walking for 4 minutes
 
 `correcting` returns a new timeline, in which the stretch lies in one protected run with your label. From then on that run counts as found, so cleaning goes by your label's limits, and doesn't report its items as relabeled. The stretch may be one run or several, and giving a run the label that it already has confirms it.
 
-A neighbor that already has your label becomes part of the same run. So it's protected too, and a later correction can't start or end where they met.
+A neighbor that already has your label becomes part of the same run, which shows as protected, and which cleaning never relabels. You can still correct that neighbor later, unless you protect it yourself. If you protect the joined run, you've protected all of it.
+
+A stretch may start or end wherever two runs met when the items were grouped, except in the middle of an earlier correction's stretch.
 
 A correction that can't be made fails with a `BadCorrection`:
 
@@ -180,10 +182,10 @@ A correction that can't be made fails with a `BadCorrection`:
 | `empty` | The start and the end are equal. |
 | `backwards` | The end comes before the start. |
 | `out_of_range(position)` | The start is negative, or the end is past the timeline's. |
-| `inside_run(position)` | The start or the end is in the middle of one of this timeline's runs. |
-| `protected(start)` | The stretch holds a protected run with another label, which starts there. |
+| `inside_run(position)` | The start or the end is in the middle of a run that was found, or of an earlier correction's stretch. |
+| `protected(start)` | It would relabel an earlier correction's stretch, or a run that you protected. The first of those starts there. |
 
-So you can make one correction after another, but none can overrule an earlier one. To change your mind, start again from the timeline that you had before.
+So corrections that could each be made alone, and that don't overlap, can be made in any order, and give the same runs. But none can overrule an earlier one. To change your mind, start again from the timeline that you had before.
 
 ## Speed
 Cleaning n runs takes about n log n steps, with or without limits: bench/main.stet cleans two million noisy items in a few seconds. These can make it quadratic:
@@ -191,7 +193,7 @@ Cleaning n runs takes about n log n steps, with or without limits: bench/main.st
 - A `may_take` that blocks a break of thousands of runs at a different run each time, as when thousands of labels recur around it and each refuses its own.
 - A `look_past` in the thousands, since each run may be tested against that many.
 
-A correction takes about n steps, however many items the runs hold.
+A correction takes about n steps for n runs found, however many items they hold.
 
 ## What's proved
 Of finding runs:
@@ -199,13 +201,14 @@ Of finding runs:
 - A run's length is the sum of its items' lengths, and no run starts out protected. Grouping fails exactly when a length is negative or the total is too large.
 - `by_key` puts each item in a run with that item's label.
 - `by_neighbors` cuts where the test fails, and nowhere else. A run only reuses a number if its first item passes the test with the last item before it that has that number.
-- `protecting` protects the runs that pass its test, and changes nothing else.
+- `protecting` protects the whole of each run that passes its test, and changes nothing else.
 
-Of correcting:
-- A correction is made exactly when its stretch is one or more whole runs, and none of them is protected with another label.
-- The stretch then lies in one protected run with your label. No item outside the stretch gets another label, and each run outside that one is left as it was.
-- Joining the runs still gives back the items, neighbors still differ, and each run's length is still the sum of its items' lengths. Protected items keep their labels and their protection.
-- After any number of corrections, the items of each come out of cleaning with its label, whatever the limits, and none is reported as relabeled.
+Of correcting, where a *part* is an earlier correction's stretch, or a found run that lies in none:
+- A correction is made exactly when its stretch is one or more whole parts, and it would relabel none that you corrected or protected.
+- If two corrections could each be made alone, and don't overlap, either can be made after the other.
+- The stretch then lies in one protected run with your label. No item outside the stretch gets another label, and each part outside it is left as it was.
+- Joining the runs still gives back the items, neighbors still differ, and each run's length is still the sum of its items' lengths. A run is protected exactly if you corrected or protected one of its parts.
+- After any number of corrections, the items of each come out of cleaning with its label, whatever the limits, and none is reported as relabeled. The items that you'd protected keep their labels too.
 
 Of cleaning, with any limits:
 - Each cleaned run is made of whole runs that were found. Its length is the sum of its items' lengths, its label is that of one of those runs, and it's protected exactly if one of them was.
@@ -229,7 +232,8 @@ Grouping, protecting, correcting and cleaning never panic, unless your closure d
 - Which short runs are joined: the shortest-first order, the choice of neighbor, and that a run which grows to its minimum is then kept.
 - That a `may_take` is obeyed if it goes by the scrap's label, by either run's length or protection, or by where the neighbor is.
 - The exact numbers that `by_neighbors` gives: that a run does pick up the nearest match, and only within `look_past`.
-- Which item a `BadLength` names, which reason a `BadCorrection` gives, and that a long list takes nowhere near quadratic time.
+- That corrections which don't overlap give the same runs in any order.
+- Which item a `BadLength` names, which reason and position a `BadCorrection` gives, and that a long list takes nowhere near quadratic time.
 
 **Checked at run time:** `run.items` panics if it's given too short a list, and so does passing a negative `minimum`, `bridge_under` or `look_past`, or putting a negative number in a `Limits`.
 

@@ -3,14 +3,15 @@
 // A function that takes a closure is proved for the closures that it's given. Those here read their
 // answers from data that could be anything, so they stand for any that a caller could write.
 
-part core/proofs/items
+part core/proofs/corrections, core/proofs/items
 
-import ./core/correcting { holds_stretch, joins_only_stretch }
+import ./core/correcting { can_correct, holds_stretch, joins_only_stretch }
 import ./core/limits as label_limits { AllLimits }
+import ./core/parts { parts_have_runs }
 import ./core/report
 import ./core/run {
-  covering_runs_are_in_order, covers, every_item_has_a_run, joins_whole_runs, keeps_long, measures,
-  neighbors_differ, total_length,
+  covering_runs_are_in_order, covers, every_item_has_a_run, joins_whole_runs, keeps_long,
+  keeps_protected, measures, neighbors_differ, total_length,
 }
 import ./streaks { Cleaned, Length, Limits, Relabel, Run, Timeline }
 
@@ -45,10 +46,20 @@ pub fn correcting_any(timeline: Timeline<Int>, correction: Correction) -> Timeli
 // One correction never blocks another that it doesn't overlap.
 pub fn correct_both(timeline: Timeline<Int>, first: Correction, second: Correction) {
   proved require first.end <= second.start or second.end <= first.start
-  claim succeeds
-    == (correcting_any(timeline, first) succeeds and correcting_any(timeline, second) succeeds)
+  claim if correcting_any(timeline, first) returns _
+      and correcting_any(timeline, second) returns _ {
+    succeeds
+  }
 
-  _ = correcting_any(correcting_any(timeline, first), second)
+  once = correcting_any(timeline, first)
+  proof leaves_the_other_possible(
+    timeline.parts(),
+    once.parts(),
+    timeline.item_count,
+    first,
+    second,
+  )
+  _ = correcting_any(once, second)
 }
 
 pub type Pair = (Run<Int>, Run<Int>)
@@ -219,11 +230,16 @@ pub fn correct_and_measure(
   items: [Item],
 ) -> Timeline<Int> {
   proved require timeline.item_count == items.size
-  proved require measures(timeline.runs, items, item => item.length)
+  proved require measures(timeline.parts(), items, item => item.length)
+  claim if succeeds { measures(result.parts(), items, item => item.length) }
   claim if succeeds { measures(result.runs, items, item => item.length) }
 
   corrected = correcting_any(timeline, correction)
-  proof correcting_keeps_lengths(timeline.runs, corrected.runs, correction, items)
+  proof correcting_keeps_lengths(timeline.parts(), corrected.parts(), correction, items)
+  proof if corrected.parts() != corrected.runs {
+    joining_keeps_lengths(corrected.parts(), corrected.runs, items)
+  }
+
   corrected
 }
 
@@ -245,6 +261,9 @@ pub fn correct_and_clean(
     }
   }
 
+  // Nor from an item that the caller had already corrected or protected.
+  claim if succeeds { keeps_protected(timeline.parts(), result.runs) }
+
   // No corrected item is reported as relabeled.
   claim if succeeds {
     every made in corrections {
@@ -255,10 +274,30 @@ pub fn correct_and_clean(
   var corrected = timeline
   for at, correction in corrections {
     invariant every made in corrections[..at] {
-      made.start < made.end and holds_stretch(corrected.runs, made.start, made.end, made.label)
+      made.start < made.end and holds_stretch(corrected.parts(), made.start, made.end, made.label)
     }
 
+    invariant every part in timeline.parts() {
+      if part.is_protected {
+        holds_stretch(corrected.parts(), part.start, part.end, part.label)
+      }
+    }
+
+    spec before = corrected.parts()
     corrected = correcting_any(corrected, correction)
+    proof keeps_earlier_stretches(before, corrected.parts(), corrected.item_count, correction)
+  }
+
+  proof covering_runs_are_in_order(corrected.runs, corrected.item_count)
+  proof parts_have_runs(corrected.parts(), corrected.runs, corrected.item_count)
+  prove every made in corrections {
+    holds_stretch(corrected.runs, made.start, made.end, made.label)
+  }
+
+  prove every part in timeline.parts() {
+    if part.is_protected {
+      holds_stretch(corrected.runs, part.start, part.end, part.label)
+    }
   }
 
   clean_by_any_rules(corrected, minimum, bridge_under, scores, allowed, limits)

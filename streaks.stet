@@ -8,10 +8,11 @@ import ./core/bridging
 import ./core/correcting
 import ./core/grouping
 import ./core/limits as label_limits { AllLimits }
+import ./core/parts as joining { Parts, are_parts_of }
 import ./core/report
 import ./core/run as base {
-  covers, is_fully_absorbed, joins_whole_runs, keeps_long, keeps_protected, measures,
-  neighbors_differ, obeys_may_take, total_length,
+  covering_runs_are_in_order, covers, is_fully_absorbed, joins_whole_runs, keeps_long,
+  keeps_protected, measures, neighbors_differ, obeys_may_take, total_length,
 }
 
 // A length that isn't negative, in the caller's own unit.
@@ -27,10 +28,24 @@ pub type BadLength = grouping.BadLength
 pub type Timeline<Label: Key + Copy + Owned> {
   pub readonly runs: List<Run<Label>>,
   pub readonly item_count: Size,
+  joined_from: Parts<Label>? = none,  // This is none while each run is a single part.
 }
   claim covers(@runs, @item_count)
   claim neighbors_differ(@runs)
   claim total_length(@runs) <= Int.max_value()
+  claim if @joined_from is some(parts) {
+    covers(parts.runs, @item_count)
+      and total_length(parts.runs) <= Int.max_value()
+      and are_parts_of(parts.runs, @runs)
+  }
+
+// Without this, the private field would keep callers from comparing timelines.
+Timeline is Equal
+
+// The runs as a correction sees them, before it joins those that share a label.
+internal spec fn Timeline.parts(self) -> [Run<Label>] {
+  if @joined_from is some(parts) { parts.runs } else { @runs }
+}
 
 // Groups adjacent items that have equal labels. To measure a run by its number of items, pass
 // `_ => 1` for length_of.
@@ -45,6 +60,7 @@ pub fn by_key<Item, Label: Key + Copy + Owned>(
   }
 
   claim if succeeds { not result.runs.any(run => run.is_protected) }
+  claim if succeeds { result.parts() == result.runs }
   claim if succeeds {
     every run in result.runs {
       every i in run.start..run.end { label_of(items[i]) == run.label }
@@ -73,6 +89,7 @@ pub fn by_neighbors<Item>(
   }
 
   claim if succeeds { not result.runs.any(run => run.is_protected) }
+  claim if succeeds { result.parts() == result.runs }
 
   // The runs part where the test fails, and nowhere else.
   claim if succeeds {
@@ -95,6 +112,8 @@ pub fn by_neighbors<Item>(
 
 // Returns this timeline with the runs that pass the test protected, as well as any that already
 // were. A protected run keeps its label however short it is, and can still take in its neighbors.
+//
+// If a run that a correction joined passes the test, no part of it can be relabeled from then on.
 pub fn Timeline.protecting(self, should_protect: pure fn(Run<Label>) -> Bool) -> Timeline<Label> {
   claim result.item_count == @item_count and result.runs.size == @runs.size
   claim every i, run in @runs {
@@ -106,10 +125,16 @@ pub fn Timeline.protecting(self, should_protect: pure fn(Run<Label>) -> Bool) ->
       }
   }
 
-  Timeline {
-    runs: @runs.map(run => Run { ..run, is_protected: run.is_protected or should_protect(run) }),
-    item_count: @item_count,
-  }
+  claim joining.protects_chosen(@parts(), result.parts(), @runs, should_protect)
+
+  proof covering_runs_are_in_order(@runs, @item_count)
+  runs = @runs.map(run => Run { ..run, is_protected: run.is_protected or should_protect(run) })
+  before = @joined_from else return Timeline { runs, item_count: @item_count }
+  parts = before.protecting(@runs, should_protect)
+  proof joining.protecting_keeps_parts(
+    before.runs, parts.runs, @runs, runs, @item_count, should_protect,
+  )
+  Timeline { runs, item_count: @item_count, joined_from: parts }
 }
 
 // Why a correction was refused: empty, backwards, out_of_range(position), inside_run(position) or
@@ -119,23 +144,38 @@ pub type BadCorrection = correcting.BadCorrection
 // Returns this timeline with the items start..end in one protected run, as if they had been found
 // with this label. A neighbor that already has the label becomes part of that run.
 //
-// The stretch has to be one or more whole runs. It can't hold a protected run with another label,
-// so a correction never undoes an earlier one.
+// The stretch may start and end wherever two runs met when the items were grouped, except inside an
+// earlier correction's stretch. It can't relabel such a stretch, or a run that the caller
+// protected. A neighbor that was only joined to one can still be corrected.
 pub fn Timeline.correcting(self, start: Int, end: Int, label: Label) -> Timeline<Label>
     fails BadCorrection {
   claim terminates
-  claim succeeds == correcting.can_correct(@runs, start, end, label)
+  claim succeeds == correcting.can_correct(@parts(), start, end, label)
+  claim if correcting.can_correct(@runs, start, end, label) { succeeds }
   claim if succeeds { result.item_count == @item_count }
   claim if succeeds {
-    correcting.joins_only_stretch(@runs, result.runs, start, end)
+    correcting.joins_only_stretch(@parts(), result.parts(), start, end)
   }
 
+  claim if succeeds { correcting.holds_stretch(result.parts(), start, end, label) }
   claim if succeeds { correcting.holds_stretch(result.runs, start, end, label) }
   claim if succeeds { correcting.keeps_outside(@runs, result.runs, start, end) }
-  claim if succeeds { keeps_protected(@runs, result.runs) }
+  claim if succeeds { keeps_protected(@parts(), result.parts()) }
 
-  runs = correcting.correct_stretch(@runs, @item_count, start, end, label)
-  Timeline { runs, item_count: @item_count }
+  proof covering_runs_are_in_order(@runs, @item_count)
+  proof correcting.whole_runs_can_be_corrected(@parts(), @runs, @item_count, start, end, label)
+  parts = correcting.correct_stretch(
+    (copy @joined_from) else Parts.of(@runs),
+    @item_count,
+    start,
+    end,
+    label,
+  )
+  runs = joining.join(parts.runs)
+  proof joining.parts_have_runs(parts.runs, runs, @item_count)
+  proof correcting.joining_keeps_outside(@parts(), @runs, parts.runs, runs, @item_count, start, end)
+  joined_from = if parts.runs == runs { none } else { parts }
+  Timeline { runs, item_count: @item_count, joined_from }
 }
 
 // One label's own limits: { minimum, bridge_under, firm_length, support }. Each is optional.

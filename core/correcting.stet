@@ -1,16 +1,18 @@
 // Gives a stretch of runs the label that the caller says it should have.
 
+part proofs/correcting
+
+import ./parts { Parts, lie_within, parts_have_runs }
 import ./run {
-  Run, covering_runs_are_in_order, covers, keeps_protected, neighbors_differ, parts_add_up,
-  total_length,
+  Run, covering_runs_are_in_order, covers, every_item_has_a_run, keeps_protected, total_length,
 }
 
 pub type BadCorrection =
   | empty
   | backwards
   | out_of_range(Int)  // This position is negative, or past the end.
-  | inside_run(Size)   // This position is in the middle of a run.
-  | protected(Size)    // The run that starts here is protected, and has another label.
+  | inside_run(Size)   // This position is in the middle of a found run, or of a corrected stretch.
+  | protected(Size)    // What starts here was corrected or protected, and has another label.
 
 pub BadCorrection is Shown {
   fn text(self) -> Text {
@@ -24,52 +26,55 @@ pub BadCorrection is Shown {
   }
 }
 
-// Returns the runs with the items start..end in one protected run that has this label.
+// Makes the items start..end one protected part that has this label.
 pub fn correct_stretch<Label: Equal + Copy + Owned>(
-  runs: [Run<Label>],
+  take parts: Parts<Label>,
   item_count: Size,
   start: Int,
   end: Int,
   label: Label,
-) -> List<Run<Label>> fails BadCorrection {
-  proved require covers(runs, item_count) and neighbors_differ(runs)
-  proved require total_length(runs) <= Int.max_value()
-  claim succeeds == can_correct(runs, start, end, label)
-  claim if succeeds { covers(result, item_count) }
-  claim if succeeds { neighbors_differ(result) }
-  claim if succeeds { total_length(result) == total_length(runs) }
-  claim if succeeds { joins_only_stretch(runs, result, start, end) }
-  claim if succeeds { holds_stretch(result, start, end, label) }
-  claim if succeeds { keeps_outside(runs, result, start, end) }
-  claim if succeeds { keeps_protected(runs, result) }
+) -> Parts<Label> fails BadCorrection {
+  proved require covers(parts.runs, item_count) and total_length(parts.runs) <= Int.max_value()
+  claim succeeds == can_correct(parts.runs, start, end, label)
+  claim if succeeds { covers(result.runs, item_count) }
+  claim if succeeds { total_length(result.runs) == total_length(parts.runs) }
+  claim if succeeds { joins_only_stretch(parts.runs, result.runs, start, end) }
+  claim if succeeds { holds_stretch(result.runs, start, end, label) }
+  claim if succeeds { keeps_outside(parts.runs, result.runs, start, end) }
+  claim if succeeds { keeps_protected(parts.runs, result.runs) }
 
+  var runs = take parts.runs, protected_from = take parts.protected_from
   proof covering_runs_are_in_order(runs, item_count)
   if start == end { fail :empty }
   if start > end { fail :backwards }
   if start < 0 { fail :out_of_range(start) }
   if end > item_count { fail :out_of_range(end) }
 
-  var first = runs.find_where(run => run.start == start) else fail :inside_run(start)
-  var last = runs.find_where(run => run.end == end) else fail :inside_run(end)
-  for run in runs[first..last + 1] {
-    if run.is_protected and run.label != label { fail :protected(run.start) }
+  first = runs.find_where(run => run.start == start) else fail :inside_run(start)
+  last = runs.find_where(run => run.end == end) else fail :inside_run(end)
+  for at in first..last + 1 {
+    if runs[at].is_protected and runs[at].label != label { fail :protected(protected_from[at]) }
   }
 
-  // Neighboring runs never share a label, so one that has this label joins the stretch.
-  if first > 0 and runs[first - 1].label == label { first -= 1 }
-  if last + 1 < runs.size and runs[last + 1].label == label { last += 1 }
-
-  joined = Run {
+  stretch = Run {
     label,
-    start: runs[first].start,
-    end: runs[last].end,
+    start,
+    end,
     length: runs[first..last + 1].sum(run => run.length),
     is_protected: true,
   }
 
   // A user's release proves this again for their own labels, and is slow to find it unaided.
-  prove sums_whole_runs(joined, runs)
-  runs[..first] + [joined] + runs[last + 1..]
+  prove sums_whole_runs(stretch, runs)
+
+  spec spliced = runs[..first] + [stretch] + runs[last + 1..]
+  runs[first] = stretch
+  runs.remove_range(first + 1, last + 1)
+  prove runs == spliced
+
+  // The stretch keeps its first part's entry, since it may start inside a run that's protected.
+  protected_from.remove_range(first + 1, last + 1)
+  Parts { runs, protected_from }
 }
 
 // The stretch is one or more whole runs, and those that are protected already have the label.
@@ -108,22 +113,30 @@ pub spec fn keeps_outside<Label: Equal>(
 ) -> Bool {
   every run in corrected {
     every part in found {
-      is_outside = part.start < start or end < part.end
-      if is_outside and part.start < run.end and run.start < part.end { run.label == part.label }
+      from = max(run.start, part.start)
+      to = min(run.end, part.end)
+      if from < to and (from < start or end < to) { run.label == part.label }
     }
   }
 }
 
-// Only the run that holds the stretch is new, and it's as long as the runs that it replaces.
+// The stretch is now one part, as long as those that it replaces, and the others are as they were.
 pub spec fn joins_only_stretch<Label: Equal>(
   found: [Run<Label>],
   corrected: [Run<Label>],
   start: Int,
   end: Int,
 ) -> Bool {
-  every run in corrected {
-    found.has(run) or (run.start <= start and end <= run.end and sums_whole_runs(run, found))
-  }
+  (every part in corrected {
+    if part.end <= start or end <= part.start {
+      found.has(part)
+    } else {
+      part.start == start and part.end == end and sums_whole_runs(part, found)
+    }
+  })
+    and every part in found {
+      if part.end <= start or end <= part.start { corrected.has(part) }
+    }
 }
 
 // The run spans some whole found runs, and is as long as they are together.

@@ -24,7 +24,10 @@ fn main() {
   words = Env.args().map(word => "{word}")
   found = streaks.by_key(words, word => $label, _ => 1)
   cleaned = found.clean(minimum: 2)
-  confirmed = found.correcting(2, 3, found.runs[1].label).clean(minimum: 2)
+  confirmed = found
+    .correcting(2, 3, found.runs[1].label)
+    .protecting(run => run.start == 0)
+    .clean(minimum: 2)
   Console.print("{cleaned.runs.map(run => run.length)} {confirmed.runs.map(run => run.length)}")
 }
 END

@@ -60,7 +60,7 @@ test "a stretch joins the neighbors that already have its label" {
   expect marked(found.correcting(1, 2, 'b').runs) == "b3! w4 b8"
   expect marked(found.correcting(2, 3, 'b').runs) == "b1 d2 b12!"
   expect marked(found.correcting(1, 3, 'b').runs) == "b15!"
-  expect found.correcting(1, 2, 'b').correcting(0, 1, 'c') fails :inside_run(1)
+  expect marked(found.correcting(1, 2, 'b').correcting(0, 1, 'c').runs) == "c1! b2! w4 b8"
 }
 
 test "a neighbor that a correction joined can still be corrected" {
@@ -80,6 +80,57 @@ test "two runs can swap their labels, in either order" {
   found = day("d10 w10")
   expect marked(found.correcting(0, 1, 'w').correcting(1, 2, 'd').runs) == "w10! d10!"
   expect marked(found.correcting(1, 2, 'd').correcting(0, 1, 'w').runs) == "w10! d10!"
+}
+
+test "in a joined run, only the earlier stretch is closed to correction" {
+  joined = day("b5 d5 w5 s5").correcting(1, 3, 'b')
+  expect marked(joined.runs) == "b15! s5"
+  expect marked(joined.correcting(0, 1, 'c').runs) == "c5! b10! s5"
+  expect joined.correcting(0, 3, 'c') fails :protected(1)
+  expect joined.correcting(2, 4, 'c') fails :inside_run(2)
+}
+
+test "cleaning never relabels a neighbor that was joined" {
+  joined = day("d9 b1 w0 d9").correcting(2, 3, 'b')
+  expect outcome(joined.clean(3)) == ("d9 b1 d9", [])
+}
+
+test "a neighbor that the caller protected can't be corrected, whether it's joined before or after" {
+  found = day("b5 d5 w5 s5")
+  before = found.protecting(run => run.label == 'b').correcting(1, 3, 'b')
+  after = found.correcting(1, 3, 'b').protecting(run => run.label == 'b')
+  expect before.correcting(0, 1, 'c') fails :protected(0)
+  expect after.correcting(0, 1, 'c') fails :protected(0)
+
+  // The stretch lies in a protected run only if that was protected after it was joined.
+  expect before.correcting(1, 3, 'c') fails :protected(1)
+  expect after.correcting(1, 3, 'c') fails :protected(0)
+}
+
+test "a refusal names where a protected run starts, even after a stretch that overlaps it" {
+  pinned = day("s5 b5 d5 w5").correcting(2, 3, 'b').protecting(run => run.label == 'b')
+  expect pinned.correcting(2, 4, 'b').correcting(2, 4, 'c') fails :protected(1)
+  expect pinned.correcting(0, 2, 'b').correcting(2, 3, 'c') fails :protected(1)
+}
+
+test "protecting other runs leaves a joined neighbor open to correction" {
+  joined = day("b5 d5 s5").correcting(1, 2, 'b').protecting(run => run.label == 's')
+  expect marked(joined.correcting(0, 1, 'c').runs) == "c5! b5! s5!"
+  expect joined.correcting(2, 3, 'c') fails :protected(2)
+}
+
+test "protecting doesn't ask about a stretch that joined nothing" {
+  corrected = day("b5 d5 s5").correcting(1, 2, 'b').correcting(2, 3, 'x')
+  asked =
+    corrected.protecting(run => if run.label == 'x' { panic("an unknown label") } else { true })
+  expect asked.runs == corrected.runs
+}
+
+test "timelines can be compared, and be keys" {
+  found = day("b5 d5 s5")
+  expect found.correcting(0, 1, 'b') == found.protecting(run => run.start == 0)
+  joined = found.correcting(1, 2, 'b')
+  expect Set.of([found, joined, joined.correcting(1, 2, 'b')]).size == 2
 }
 
 test "a stretch that isn't some whole runs is refused" {

@@ -131,3 +131,12 @@ test "a correction is cheap, however many items its runs hold" {
   for _ in 0..count { corrected = corrected.correcting(count, 9 * count, -1) }
   expect corrected.runs.map(run => run.label) == [0, -1, 9]
 }
+
+test "correcting and protecting are still cheap once runs have been joined" {
+  labels = List<Int>.filled_by(4 * count, index => index % 2)
+  var joined = streaks.by_key(labels, label => label, _ => 1)
+  for at in 0..20 { joined = joined.correcting(2 * at + 1, 2 * at + 2, 0) }
+  joined = joined.protecting(run => run.items(labels).has(0))
+  expect joined.runs.size == 4 * count - 40 and joined.runs[0].length == 41
+  expect joined.correcting(40, 4 * count, 7) fails :protected(0)
+}
