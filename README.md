@@ -187,6 +187,16 @@ A correction that can't be made fails with a `BadCorrection`:
 
 So corrections that could each be made alone, and that don't overlap, can be made in any order, and give the same runs. But none can overrule an earlier one. To change your mind, start again from the timeline that you had before.
 
+**Confirming or correcting one run can erase another, with no warning.** Cleaning starts afresh from the corrected timeline, so it may answer differently outside your stretch. With [the commute limits](#giving-each-label-its-own-limits), take legs of driving 20, walking 1, still 6, driving 3 and walking 10:
+
+| You confirm | Cleaning then gives |
+|-|-|
+| nothing | driving 21, still 6, walking 13 |
+| the drive, 0..2 | driving 30, walking 10. The stop is gone. |
+| the drive, and the stop at 2..3 | driving 21, still 6, walking 13 |
+
+To keep the other runs, confirm them too. You can confirm every cleaned run, in any order, and cleaning then gives the same labels and lengths as before, with nothing relabeled.
+
 ## Speed
 Cleaning n runs takes about n log n steps, with or without limits: bench/main.stet cleans two million noisy items in a few seconds. These can make it quadratic:
 - A `may_take` or `prefer` that reads the scrap's items, like the one above, if scraps hold many thousands of items.
@@ -232,7 +242,7 @@ Grouping, protecting, correcting and cleaning never panic, unless your closure d
 - Which short runs are joined: the shortest-first order, the choice of neighbor, and that a run which grows to its minimum is then kept.
 - That a `may_take` is obeyed if it goes by the scrap's label, by either run's length or protection, or by where the neighbor is.
 - The exact numbers that `by_neighbors` gives: that a run does pick up the nearest match, and only within `look_past`.
-- That corrections which don't overlap give the same runs in any order.
+- That corrections which don't overlap give the same runs in any order, and that confirming every cleaned run keeps them all.
 - Which item a `BadLength` names, which reason and position a `BadCorrection` gives, and that a long list takes nowhere near quadratic time.
 
 **Checked at run time:** `run.items` panics if it's given too short a list, and so does passing a negative `minimum`, `bridge_under` or `look_past`, or putting a negative number in a `Limits`.

@@ -198,7 +198,7 @@ test "a label can be a text" {
 
 data Correction { start: Int, end: Int, label: Char }
 
-fn draw_label(edit rng: random.Rng) -> Char { Char("bdw"[rng.below(3)]) }
+fn draw_label(edit rng: random.Rng) -> Char { Char("sdw"[rng.below(3)]) }
 
 // Few labels and short runs, so that most corrections join a neighbor.
 fn draw_day(edit rng: random.Rng) -> Timeline<Char> {
@@ -245,5 +245,29 @@ test "corrections that don't overlap can be made in any order, and give the same
       expect corrected_by(timeline, corrections) == in_order
       timeline = corrected_by(timeline, corrections.first_items(2))
     }
+  }
+}
+
+test "confirming one cleaned run can erase the next, unless that's confirmed too" {
+  found = day("d20 w1 s6 d3 w10")
+  expect outcome(found.clean(3, limits: commute_limits)).0 == "d21 s6 w13"
+
+  drive = found.correcting(0, 2, 'd')
+  expect outcome(drive.clean(3, limits: commute_limits)).0 == "d30 w10"
+  expect outcome(drive.correcting(2, 3, 's').clean(3, limits: commute_limits)).0 == "d21 s6 w13"
+}
+
+test "confirming every cleaned run, in any order, keeps the day as it was shown" {
+  var rng = random.new(6)
+  limits = each(commute_limits, Map<Char, Limits>())
+  for _ in 0..1000 {
+    found = draw_day(edit rng)
+    timeline = corrected_by(found, draw_corrections(edit rng, found).first_items(rng.below(3)))
+    shown = timeline.clean(3, limits: limits)
+    var confirmations =
+      shown.runs.map(run => Correction { start: run.start, end: run.end, label: run.label })
+    rng.shuffle(edit confirmations)
+    expect outcome(corrected_by(timeline, confirmations).clean(3, limits: limits))
+      == (outcome(shown).0, [])
   }
 }
