@@ -36,7 +36,7 @@ demo/main.stet is a longer example. `stet build demo/main.stet -o tmp/demo` buil
 ## Finding runs
 | Call | What it does |
 |-|-|
-| `by_key(items, label_of, length_of)` | Groups adjacent items that have equal labels. A label is anything that can be a Map's key. |
+| `by_key(items, label_of, length_of)` | Groups adjacent items that have equal labels. See [what can be a label](#what-can-be-a-label). |
 | `by_neighbors(items, belong_together, length_of, look_past = 1)` | Keeps a run going while `belong_together(previous, next)` is true, and labels the runs with numbers. |
 | `timeline.protecting(test)` | Returns a timeline in which the runs that pass the test can't be relabeled. |
 | `timeline.correcting(start, end, label)` | Returns a timeline in which that stretch is [corrected by hand](#correcting-a-stretch-by-hand). |
@@ -46,6 +46,26 @@ Each returns a `Timeline`, whose `runs` you can read. A `Run` has a `label`, the
 A length is an Int in any unit, and `_ => 1` counts items. Grouping fails with `BadLength` if one is negative, or if their total doesn't fit in an Int.
 
 With `by_neighbors`, a run that picks up where an earlier one left off gets that run's number, if at most `look_past` runs lie between them and none of those has that number. So if close readings belong together, `20 21 95 22` makes the runs 0, 1 and 0, and the spike can be bridged.
+
+### What can be a label
+A label's type has to be `Key + Copy + Owned`: it can be a Map's key, it can be copied, and it holds no borrow. So an integer, a Bool, a Char or a Text will do, and so will a variant, record, tuple, list or optional that's made of those. A float, a Map or a Set won't, and nor will a `Str`, a slice, a `read T` or anything that holds one.
+
+The lines of a text are Strs. To label each by itself, make a Text of it with `"{line}"`:
+
+```stet
+import local/streaks
+
+fn main() {
+  lines = "d\nd\nw\nd".lines()
+  timeline = streaks.by_key(lines, line => "{line}", _ => 1)
+  for run in timeline.runs { Console.print("{run.label} {run.length}") }
+}
+```
+```text
+d 2
+w 1
+d 1
+```
 
 ## Cleaning them
 `timeline.clean(minimum)` does two things, each shortest first:

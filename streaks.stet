@@ -48,7 +48,8 @@ internal spec fn Timeline.parts(self) -> [Run<Label>] {
 }
 
 // Groups adjacent items that have equal labels. To measure a run by its number of items, pass
-// `_ => 1` for length_of.
+// `_ => 1` for length_of. A label can't be a borrow, so to label a line by itself, pass
+// `line => "{line}"` for label_of.
 pub fn by_key<Item, Label: Key + Copy + Owned>(
   items: [Item],
   label_of: pure fn(Item) -> Label,

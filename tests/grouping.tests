@@ -9,6 +9,18 @@ test "adjacent items with one label make a run, as long as their lengths togethe
   ]
 }
 
+test "lines can be labeled by themselves, as Texts" {
+  runs = streaks.by_key("d\nd\nw\nd".lines(), line => "{line}", _ => 1).runs
+  expect runs.map(run => "{run.label}{run.length}") == ["d2", "w1", "d1"]
+}
+
+// If a label didn't have to be Owned, these would be Strs, and such a caller wouldn't build.
+test "labels that are written as literals are Texts" {
+  timeline = streaks.by_key([1, -1], step => if step > 0 { "up" } else { "down" }, _ => 1)
+  limits: Map<Text, streaks.Limits> = Map.of_pairs([("up", streaks.Limits { minimum: 1 })])
+  expect timeline.clean(2, limits: limits).runs.map(run => run.label) == ["up"]
+}
+
 test "no items make no runs" {
   expect streaks.by_key(List<Int>(), number => number, _ => 1).runs.is_empty()
 }
