@@ -319,29 +319,9 @@ spec fn gives_no_break_limit(bridge_under: Length?, limits: Map<Int, Limits>) ->
   bridge_under is none and every _, own in limits { own.bridge_under is none }
 }
 
-// These two restate which limit applies, so that the claims here don't rest on the package's own
-// lookups.
+// This restates which minimum applies, so that the claims here don't rest on the package's lookup.
 spec fn minimum_of(label: Int, minimum: Length, limits: Map<Int, Limits>) -> Int {
   if limits.get(label) is some(own) and own.minimum is some(length) { length } else { minimum }
-}
-
-spec fn break_limit_of(
-  label: Int,
-  minimum: Length,
-  bridge_under: Length?,
-  limits: Map<Int, Limits>,
-) -> Int {
-  if limits.get(label) is some(own) and own.bridge_under is some(length) { return length }
-  if bridge_under is some(length) { return length }
-  min(minimum_of(label, minimum, limits), minimum)
-}
-
-// The rule on which breaks may be bridged is stated with the package's lookups, so this shows that
-// they find the right limits.
-pub proof fn bridges_go_by_the_given_limits(limits: AllLimits<Int>, label: Int) {
-  claim limits.bridge_under(label)
-    == break_limit_of(label, limits.general_minimum, limits.general_bridge_under, limits.own)
-  claim limits.support(label) == if limits.own.get(label) is some(own) { own.support } else { 0 }
 }
 
 // The length reaches the label's minimum, and either its firm length or every other label's break
@@ -354,9 +334,10 @@ spec fn is_safe(
   bridge_under: Length?,
   limits: Map<Int, Limits>,
 ) -> Bool {
+  given = AllLimits { general_minimum: minimum, general_bridge_under: bridge_under, own: limits }
   is_firm = limits.get(label) is some(own) and own.firm_length is some(firm) and length >= firm
   fits_no_break = every item in items {
-    item.label == label or length >= break_limit_of(item.label, minimum, bridge_under, limits)
+    item.label == label or length >= given.given_break_limit(item.label)
   }
 
   length >= minimum_of(label, minimum, limits) and (is_firm or fits_no_break)

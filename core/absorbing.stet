@@ -139,7 +139,8 @@ fn choose_taker<Label: Equal + Copy + Owned>(
 fn absorb<Label: Equal + Copy + Owned>(edit chain: Chain<Label>, at: Size, taker: Size) -> Size {
   proved require at < chain.slots.size and chain.slots[at].is_live
   proved require not chain.slots[at].run.is_protected
-  proved require chain.before(at) == taker or chain.after(at) == taker
+  proved require taker < chain.slots.size
+  proved require chain.slots[at].previous == taker or chain.slots[at].next == taker
   claim chain.found == old chain.found
   claim chain.run_count() < (old chain).run_count()
   claim result < chain.slots.size and chain.slots[result].is_live

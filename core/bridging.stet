@@ -36,8 +36,8 @@ type Breaks<Label: Key + Copy + Owned> {
   claim every queued in @queue.items() {
     is_match(@found, queued.first, queued.last)
       and holds_only_noise(@found, queued.first, queued.last, @limits)
-      and queued.length < @limits.bridge_under(@found[queued.first].label)
-      and queued.sides >= @limits.support(@found[queued.first].label)
+      and queued.length < @limits.given_break_limit(@found[queued.first].label)
+      and queued.sides >= @limits.given_support(@found[queued.first].label)
   }
 
 // Links the runs into a chain, and bridges the breaks in it that the limits allow.
@@ -344,9 +344,9 @@ fn Breaks.bridge(edit self, edit chain: Chain<Label>, first: Size, last: Size) {
 
   // No break is bridged unless it's under its sides' limit, and they reach their support.
   proved require length_between(chain, first, last)
-    < @limits.bridge_under(chain.slots[first].run.label)
+    < @limits.given_break_limit(chain.slots[first].run.label)
   proved require chain.slots[first].run.length + chain.slots[last].run.length
-    >= @limits.support(chain.slots[first].run.label)
+    >= @limits.given_support(chain.slots[first].run.label)
   claim @follows(chain) and @tracks_live_runs(chain) and chain.slots[first].is_live
   claim @found == old @found and identical(@limits, old @limits)
   claim if bounds_lengths(old @queue, old chain) { bounds_lengths(@queue, chain) }
@@ -454,7 +454,7 @@ spec fn holds_only_noise<Label: Key + Copy + Owned>(
 ) -> Bool {
   every k, run in runs {
     if first <= k < end {
-      run.length < limits.bridge_under(runs[first].label) or run.label == runs[first].label
+      run.length < limits.given_break_limit(runs[first].label) or run.label == runs[first].label
     }
   }
 }

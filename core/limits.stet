@@ -35,19 +35,42 @@ pub fn AllLimits.minimum(self, label: Label) -> Length {
 }
 
 pub fn AllLimits.bridge_under(self, label: Label) -> Length {
+  claim result == @given_break_limit(label)
+
   // A large minimum for one label mustn't let its blips bridge over another label's real runs.
   @own_of(label).bridge_under else @general_bridge_under else min(@minimum(label), @general_minimum)
 }
 
-pub fn AllLimits.support(self, label: Label) -> Length { @own_of(label).support }
+pub fn AllLimits.support(self, label: Label) -> Length {
+  claim result == @given_support(label)
+
+  @own_of(label).support
+}
 
 pub fn AllLimits.is_firm(self, run: Run<Label>) -> Bool {
   @own_of(run.label).firm_length is some(firm_length) and run.length >= firm_length
 }
 
+// These two say which limit applies, without the lookups above. A `proved require` has to use them:
+// if it calls ordinary code, every proof of cleaning supposes that the call returns, and a caller
+// with a `must` line can't rely on such a proof.
+pub spec fn AllLimits.given_break_limit(self, label: Label) -> Int {
+  if @own.get(label) is some(own) and own.bridge_under is some(length) { return length }
+  if @general_bridge_under is some(length) { return length }
+  if @own.get(label) is some(own) and own.minimum is some(length) and length < @general_minimum {
+    return length
+  }
+
+  @general_minimum
+}
+
+pub spec fn AllLimits.given_support(self, label: Label) -> Int {
+  if @own.get(label) is some(own) { own.support } else { 0 }
+}
+
 // The run is firm, or too long to lie in a short break of any other label that was found.
 pub spec fn AllLimits.resists_bridges(self, run: Run<Label>, found: [Run<Label>]) -> Bool {
   @is_firm(run) or every side in found {
-    side.label == run.label or run.length >= @bridge_under(side.label)
+    side.label == run.label or run.length >= @given_break_limit(side.label)
   }
 }
