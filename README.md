@@ -95,6 +95,8 @@ careful = timeline.protecting(run => run.end == legs.size).clean(
 )
 ```
 
+If your program says `must only panic explicitly`, that takes [one more test](#releasing-a-careful-program).
+
 ## Giving each label its own limits
 Six still minutes at a red light belong to the drive, while a two-minute walk to the car is real, and so is a three-minute errand:
 
@@ -216,6 +218,44 @@ So corrections that could each be made alone, and that don't overlap, can be mad
 | the drive, and the stop at 2..3 | driving 21, still 6, walking 13 |
 
 To keep the other runs, confirm them too. You can confirm every cleaned run, in any order, and cleaning then gives the same labels and lengths as before, with nothing relabeled.
+
+## Releasing a careful program
+A program that says `must only panic explicitly` can read a found, corrected or cleaned run's part of the list that it grouped, and its release proves that the run lies within the list.
+
+A release can't prove that of a run that's passed to your closure, such as the scrap in `may_take`. So there, test `scrap.start <= scrap.end <= legs.size` before you read its items. The test always passes, if that's the list that you grouped. Do the same in `prefer` and `protecting`.
+
+```stet
+must only panic explicitly
+
+import local/streaks
+
+type Activity = still | walking | driving
+data Leg { activity: Activity, minutes: Int }
+
+fn main() {
+  legs = [
+    Leg { activity: :driving, minutes: 20 },
+    Leg { activity: :walking, minutes: 1 },
+    Leg { activity: :driving, minutes: 15 },
+    Leg { activity: :still, minutes: 2 },
+  ]
+
+  timeline = streaks.by_key(legs, leg => leg.activity, leg => leg.minutes)
+  cleaned = timeline.clean(
+    minimum: 3,
+    may_take: (neighbor, scrap) => scrap.start <= scrap.end <= legs.size
+      and (neighbor.label != :driving or scrap.items(legs).all(leg => leg.activity != :still)),
+  )
+
+  for run in cleaned.runs {
+    Console.print("{run.label} for {run.items(legs).map(leg => leg.minutes)}")
+  }
+}
+```
+```text
+driving for [20, 1, 15]
+still for [2]
+```
 
 ## Speed
 Cleaning n runs takes about n log n steps, with or without limits: bench/main.stet cleans two million noisy items in a few seconds. These can make it quadratic:

@@ -19,7 +19,15 @@ awk '
 
 for example in *.example; do
   cp "$example" src/main.stet
-  stet build src/main.stet --dev -o caller
+
+  # Only a release holds a program to its `must` line.
+  if grep -q '^must ' "$example"; then
+    stet release
+    cp out/main caller
+  else
+    stet build src/main.stet --dev -o caller
+  fi
+
   ./caller > printed
   diff "${example%.example}.expected" printed
 done
