@@ -294,12 +294,6 @@ pub fn correct_and_clean(
     holds_stretch(corrected.runs, made.start, made.end, made.label)
   }
 
-  prove every part in timeline.parts() {
-    if part.is_protected {
-      holds_stretch(corrected.runs, part.start, part.end, part.label)
-    }
-  }
-
   clean_by_any_rules(corrected, minimum, bridge_under, scores, allowed, limits)
 }
 

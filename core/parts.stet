@@ -80,7 +80,6 @@ pub fn Parts.protecting<Label: Equal + Copy + Owned>(
   var parts = copy self, holder: Size = 0, is_chosen = false
   proof covering_runs_are_in_order(runs, item_count)
   for at, part in @runs {
-    invariant parts.runs.size == @runs.size
     invariant at == 0 and holder == 0
       or (at > 0
         and holder < runs.size

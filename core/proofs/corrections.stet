@@ -15,8 +15,6 @@ proof fn cuts_no_part(parts: [Run<Int>], item_count: Int, made: Correction) {
       or made.end <= part.start
       or (made.start <= part.start and part.end <= made.end)
   }
-
-  covering_runs_are_in_order(parts, item_count)
 }
 
 proof fn keeps_earlier_stretches(

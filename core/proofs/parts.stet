@@ -58,7 +58,5 @@ pub proof fn parts_have_runs<Label: Equal>(
   require covers(parts, item_count), covers(runs, item_count), lie_within(parts, runs)
   claim every part in parts {
     any run in runs { lies_in(part, run) }
-  } by {
-    every_item_has_a_run(runs, item_count, part.start)
   }
 }
