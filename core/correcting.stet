@@ -77,7 +77,8 @@ pub fn correct_stretch<Label: Equal + Copy + Owned>(
   Parts { runs, protected_from }
 }
 
-// The stretch is one or more whole runs, and those that are protected already have the label.
+// The stretch is one or more of these runs, whole, and those that are protected already have the
+// label.
 pub spec fn can_correct<Label: Equal>(
   runs: [Run<Label>],
   start: Int,

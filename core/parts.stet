@@ -13,7 +13,8 @@ import ./run {
 pub data Parts<Label> {
   runs: List<Run<Label>>,
 
-  // For each part, where it starts, or where the joined run did that the caller protected it in.
+  // For each part, the position that a refusal names. That's its own start, unless it starts inside
+  // a joined run that the caller protected, and then it's that run's.
   protected_from: List<Size>,
 } where protected_from.size == runs.size
 
@@ -94,7 +95,7 @@ pub fn Parts.protecting<Label: Equal + Copy + Owned>(
     if runs[holder].end == part.start { holder += 1 }
     run = runs[holder]
 
-    // The test is asked once for each run, and never about one that's protected as a whole already.
+    // A joined run shows as protected, but only the test says whether all of it is.
     if run.start == part.start {
       is_chosen = not (part.is_protected and part.end == run.end) and should_protect(run)
     }
@@ -116,8 +117,9 @@ pub spec fn protects_chosen<Label: Equal>(
   should_protect: pure fn(Run<Label>) -> Bool,
 ) -> Bool {
   after.size == before.size and every at, part in before {
-    is_chosen = any run in runs { run.start <= part.start < run.end and should_protect(run) }
-    after[at] == Run { ..part, is_protected: part.is_protected or is_chosen }
+    is_protected = part.is_protected
+      or any run in runs { run.start <= part.start < run.end and should_protect(run) }
+    after[at] == Run { ..part, is_protected }
   }
 }
 
