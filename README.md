@@ -275,16 +275,16 @@ Of finding runs:
 
 Of correcting, where a *part* is an earlier correction's stretch, or a found run that lies in none:
 - A correction is made exactly when its stretch is one or more whole parts, and it would relabel none that you corrected or protected.
-- If two corrections could each be made alone, and don't overlap, either can be made after the other.
 - The stretch then lies in one protected run with your label. No item outside the stretch gets another label, and each part outside it is left as it was.
 - Joining the runs still gives back the items, neighbors still differ, and each run's length is still the sum of its items' lengths. A run is protected exactly if you corrected or protected one of its parts.
+- If two corrections could each be made alone, and don't overlap, either can be made after the other.
 - After any number of corrections, the items of each come out of cleaning with its label, whatever the limits, and none is reported as relabeled. The items that you'd protected keep their labels too.
 
 Of cleaning, with any limits:
 - Each cleaned run is made of whole runs that were found. Its length is the sum of its items' lengths, its label is that of one of those runs, and it's protected exactly if one of them was.
 - No run is left under its own label's minimum, unless it's protected or no neighbor may take it.
-- A protected run is never relabeled.
-- Nor is a run that was long enough when it was found. It has to reach its own minimum, and also either its firm length or every other label's break limit.
+- Cleaning never relabels a protected run.
+- Nor does it relabel a run that was long enough when it was found. It has to reach its own minimum, and also either its firm length or every other label's break limit.
 - So if you give no break limit, a found run that reaches both its own minimum and the general one keeps its label.
 - No break is bridged unless it's under its sides' break limit and those sides reach their support. That's proved of the bridging step alone, and absorbing a scrap can still join those sides.
 - An item never gets a label that `may_take` refuses to every scrap with that item in it, as in ["never turn a still leg into driving"](#cleaning-them). Other kinds of rule are only tested.
