@@ -41,7 +41,7 @@ demo/main.stet is a longer example. `stet build demo/main.stet -o tmp/demo` buil
 | `timeline.protecting(test)` | Returns a timeline in which the runs that pass the test can't be relabeled. |
 | `timeline.correcting(start, end, label)` | Returns a timeline in which that stretch is [corrected by hand](#correcting-a-stretch-by-hand). |
 
-Each returns a `Timeline`, whose `runs` you can read. A `Run` has a `label`, the positions `start..end`, a `length` and `is_protected`, and `run.items(items)` is its slice of your items.
+Each returns a `Timeline`, whose `runs` you can read. A `Run` has a `label`, the positions `start..end`, a `length` and `is_protected`, and `run.items(items)` is its slice of your items. A Timeline also has a private field, so a pattern that takes one apart has to end in `..`, as `Timeline { runs, .. }` does.
 
 A length is an Int in any unit, and `_ => 1` counts items. Grouping fails with `BadLength` if one is negative, or if their total doesn't fit in an Int.
 
