@@ -1,59 +1,59 @@
 import streaks
-import ./letters { spelled, timeline }
+import ./days { day, shown }
 
 test "a run under the minimum is absorbed, and one that reaches it is kept" {
-  expect spelled(timeline("dddwwssss").clean(3)) == "ddd ssssss"
-  expect spelled(timeline("dddwwssss").clean(2)) == "ddd ww ssss"
+  expect shown(day("dddwwssss").clean(3).runs) == "d3 s6"
+  expect shown(day("dddwwssss").clean(2).runs) == "d3 w2 s4"
 }
 
 test "scraps at either end go to their only neighbor" {
-  expect spelled(timeline("wddds").clean(3)) == "ddddd"
+  expect shown(day("wddds").clean(3).runs) == "d5"
 }
 
 test "a run that's alone stays, however short" {
-  expect spelled(timeline("").clean(9)) == ""
-  expect spelled(timeline("w").clean(9)) == "w"
-  expect spelled(timeline("wdd").clean(9)) == "ddd"
+  expect shown(day("").clean(9).runs) == ""
+  expect shown(day("w").clean(9).runs) == "w1"
+  expect shown(day("wdd").clean(9).runs) == "d3"
 }
 
 test "the shortest scrap goes first, and may lift its taker to the minimum" {
-  expect spelled(timeline("dddwws").clean(3)) == "ddd www"
+  expect shown(day("dddwws").clean(3).runs) == "d3 w3"
 }
 
 test "ties go to the earlier scrap, and to the earlier neighbor" {
-  expect spelled(timeline("wd").clean(2)) == "dd"
-  expect spelled(timeline("dddwsss").clean(3)) == "dddd sss"
+  expect shown(day("wd").clean(2).runs) == "d2"
+  expect shown(day("dddwsss").clean(3).runs) == "d4 s3"
 }
 
 test "the caller says which neighbor is preferred" {
-  expect spelled(timeline("dddwssss").clean(3, prefer: streaks.earlier)) == "dddd ssss"
-  expect spelled(timeline("ddddwsss").clean(3, prefer: streaks.later)) == "dddd ssss"
-  nearest_letter = timeline("aaabzzzzyccc")
+  expect shown(day("dddwssss").clean(3, prefer: streaks.earlier).runs) == "d4 s4"
+  expect shown(day("ddddwsss").clean(3, prefer: streaks.later).runs) == "d4 s4"
+  nearest_letter = day("aaabzzzzyccc")
     .clean(2, prefer: (neighbor, scrap) => -(Int(neighbor.label) - Int(scrap.label)).abs())
-  expect spelled(nearest_letter) == "aaaa zzzzz ccc"
+  expect shown(nearest_letter.runs) == "a4 z5 c3"
 }
 
 test "a scrap goes only to a neighbor that may take it" {
-  cleaned = timeline("dddwssss").clean(3, may_take: (neighbor, _) => neighbor.label != 's')
-  expect spelled(cleaned) == "dddd ssss"
-  expect spelled(timeline("dddwssss").clean(3, may_take: (_, _) => false)) == "ddd w ssss"
+  cleaned = day("dddwssss").clean(3, may_take: (neighbor, _) => neighbor.label != 's')
+  expect shown(cleaned.runs) == "d4 s4"
+  expect shown(day("dddwssss").clean(3, may_take: (_, _) => false).runs) == "d3 w1 s4"
 }
 
 test "a scrap that was refused gets another turn when its neighbor changes" {
-  cleaned = timeline("abbdddccw").clean(3, may_take: (neighbor, _) => neighbor.length >= 3)
-  expect spelled(cleaned) == "ddddddddd"
+  cleaned = day("abbdddccw").clean(3, may_take: (neighbor, _) => neighbor.length >= 3)
+  expect shown(cleaned.runs) == "d9"
 }
 
 test "may_take sees a scrap's present label, and can look up the ones that it began with" {
   letters = "swwdddd".char_list()
-  day = timeline("swwdddd")
+  found = day("swwdddd")
   by_label =
-    day.clean(4, may_take: (neighbor, scrap) => neighbor.label != 'd' or scrap.label != 's')
-  expect spelled(by_label) == "ddddddd"
+    found.clean(4, may_take: (neighbor, scrap) => neighbor.label != 'd' or scrap.label != 's')
+  expect shown(by_label.runs) == "d7"
 
-  by_items = day.clean(
+  by_items = found.clean(
     4,
     may_take: (neighbor, scrap) => neighbor.label != 'd' or not scrap.items(letters).has('s'),
   )
-  expect spelled(by_items) == "www dddd"
+  expect shown(by_items.runs) == "w3 d4"
 }

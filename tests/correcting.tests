@@ -1,11 +1,6 @@
 import random
 import streaks { BadCorrection, Limits, Run, Timeline }
-import ./days { commute_limits, day, outcome }
-
-// The runs, written as a day is, with a ! after each that's protected.
-fn marked(runs: [Run<Char>]) -> Text {
-  runs.map(run => "{run.label}{run.length}{if run.is_protected { "!" } else { "" }}").join(" ")
-}
+import ./days { commute_limits, day, expect_cleaned, shown }
 
 test "a cleaned drive is corrected to a bus ride, and the first timeline is left as it was" {
   found = day("s30 w2 d10 s6 d8 w2 s30")
@@ -14,53 +9,51 @@ test "a cleaned drive is corrected to a bus ride, and the first timeline is left
   expect (runs.size, drive.label, drive.start, drive.end) == (5, 'd', 2, 5)
 
   corrected = found.correcting(drive.start, drive.end, 'b')
-  expect marked(corrected.runs) == "s30 w2 b24! w2 s30"
+  expect shown(corrected.runs) == "s30 w2 b24! w2 s30"
 
   cleaned = corrected.clean(3, limits: commute_limits)
   expect cleaned.runs == corrected.runs and cleaned.relabeled.is_empty()
-  expect marked(cleaned.longest) == "s30 b24! w2"
-  expect marked(found.runs) == "s30 w2 d10 s6 d8 w2 s30"
+  expect shown(cleaned.longest) == "s30 b24! w2"
+  expect shown(found.runs) == "s30 w2 d10 s6 d8 w2 s30"
 }
 
 test "a short run stays once it's corrected or confirmed" {
   label = each('w', 's')
-  corrected = day("d10 s1 d10").correcting(1, 2, label)
-  expect outcome(corrected.clean(3)) == ("d10 {label}1 d10", [])
+  cleaned = day("d10 s1 d10").correcting(1, 2, label).clean(3)
+  expect_cleaned(cleaned, "d10 {label}1! d10", [])
 }
 
 test "a corrected run can take a scrap, and only the scrap is reported" {
   cleaned = day("s9 w1 d12 s9").correcting(2, 3, 'b').clean(3)
-  expect marked(cleaned.runs) == "s9 b13! s9"
-  expect cleaned.relabeled.map(change => (change.index, change.from, change.to)) == [(1, 'w', 'b')]
+  expect_cleaned(cleaned, "s9 b13! s9", [(1, 'w', 'b')])
 }
 
 test "a corrected run goes by its new label's limits" {
   corrected = day("b9 s4 d4 w9").correcting(2, 3, 'b')
-  expect marked(corrected.clean(3).runs) == "b9 s4 b4! w9"
+  expect shown(corrected.clean(3).runs) == "b9 s4 b4! w9"
 
   cleaned = corrected.clean(3, limits: Map.of_pairs([('b', Limits { bridge_under: 5 })]))
-  expect marked(cleaned.runs) == "b17! w9"
-  expect cleaned.relabeled.map(change => (change.index, change.from, change.to)) == [(1, 's', 'b')]
+  expect_cleaned(cleaned, "b17! w9", [(1, 's', 'b')])
 }
 
 test "corrections can follow one another, in either order" {
   found = day("d5 w5 s5 d5")
-  expect marked(found.correcting(0, 1, 'b').correcting(3, 4, 'c').runs) == "b5! w5 s5 c5!"
-  expect marked(found.correcting(3, 4, 'c').correcting(0, 1, 'b').runs) == "b5! w5 s5 c5!"
+  expect shown(found.correcting(0, 1, 'b').correcting(3, 4, 'c').runs) == "b5! w5 s5 c5!"
+  expect shown(found.correcting(3, 4, 'c').correcting(0, 1, 'b').runs) == "b5! w5 s5 c5!"
 }
 
 test "the whole timeline can be corrected, even if it's as long as a length can be" {
-  expect marked(day("d5 w5 s5 d5").correcting(0, 4, 'b').runs) == "b20!"
+  expect shown(day("d5 w5 s5 d5").correcting(0, 4, 'b').runs) == "b20!"
   most = Int.max_value()
-  expect marked(day("d{most - 1} w0 s1").correcting(0, 3, 'b').runs) == "b{most}!"
+  expect shown(day("d{most - 1} w0 s1").correcting(0, 3, 'b').runs) == "b{most}!"
 }
 
 test "a stretch joins the neighbors that already have its label" {
   found = day("b1 d2 w4 b8")
-  expect marked(found.correcting(1, 2, 'b').runs) == "b3! w4 b8"
-  expect marked(found.correcting(2, 3, 'b').runs) == "b1 d2 b12!"
-  expect marked(found.correcting(1, 3, 'b').runs) == "b15!"
-  expect marked(found.correcting(1, 2, 'b').correcting(0, 1, 'c').runs) == "c1! b2! w4 b8"
+  expect shown(found.correcting(1, 2, 'b').runs) == "b3! w4 b8"
+  expect shown(found.correcting(2, 3, 'b').runs) == "b1 d2 b12!"
+  expect shown(found.correcting(1, 3, 'b').runs) == "b15!"
+  expect shown(found.correcting(1, 2, 'b').correcting(0, 1, 'c').runs) == "c1! b2! w4 b8"
 }
 
 test "a neighbor that a correction joined can still be corrected" {
@@ -68,31 +61,31 @@ test "a neighbor that a correction joined can still be corrected" {
   expect found.clean(3).runs.map(run => (run.start, run.end)) == [(0, 1), (1, 3)]
 
   joined = found.correcting(0, 1, 'b')
-  expect marked(joined.runs) == "b11! w20"
+  expect shown(joined.runs) == "b11! w20"
 
   corrected = joined.correcting(1, 3, 'c')
-  expect marked(corrected.runs) == "b10! c21!"
+  expect shown(corrected.runs) == "b10! c21!"
   expect corrected.runs == found.correcting(1, 3, 'c').correcting(0, 1, 'b').runs
-  expect outcome(corrected.clean(3)) == ("b10 c21", [])
+  expect_cleaned(corrected.clean(3), "b10! c21!", [])
 }
 
 test "two runs can swap their labels, in either order" {
   found = day("d10 w10")
-  expect marked(found.correcting(0, 1, 'w').correcting(1, 2, 'd').runs) == "w10! d10!"
-  expect marked(found.correcting(1, 2, 'd').correcting(0, 1, 'w').runs) == "w10! d10!"
+  expect shown(found.correcting(0, 1, 'w').correcting(1, 2, 'd').runs) == "w10! d10!"
+  expect shown(found.correcting(1, 2, 'd').correcting(0, 1, 'w').runs) == "w10! d10!"
 }
 
 test "in a joined run, only the earlier stretch is closed to correction" {
   joined = day("b5 d5 w5 s5").correcting(1, 3, 'b')
-  expect marked(joined.runs) == "b15! s5"
-  expect marked(joined.correcting(0, 1, 'c').runs) == "c5! b10! s5"
+  expect shown(joined.runs) == "b15! s5"
+  expect shown(joined.correcting(0, 1, 'c').runs) == "c5! b10! s5"
   expect joined.correcting(0, 3, 'c') fails :protected(1)
   expect joined.correcting(2, 4, 'c') fails :inside_run(2)
 }
 
 test "cleaning never relabels a neighbor that was joined" {
-  joined = day("d9 b1 w0 d9").correcting(2, 3, 'b')
-  expect outcome(joined.clean(3)) == ("d9 b1 d9", [])
+  cleaned = day("d9 b1 w0 d9").correcting(2, 3, 'b').clean(3)
+  expect_cleaned(cleaned, "d9 b1! d9", [])
 }
 
 test "a neighbor that the caller protected can't be corrected, whether it's joined before or after" {
@@ -115,7 +108,7 @@ test "a refusal names where a protected run starts, even after a stretch that ov
 
 test "protecting other runs leaves a joined neighbor open to correction" {
   joined = day("b5 d5 s5").correcting(1, 2, 'b').protecting(run => run.label == 's')
-  expect marked(joined.correcting(0, 1, 'c').runs) == "c5! b5! s5!"
+  expect shown(joined.correcting(0, 1, 'c').runs) == "c5! b5! s5!"
   expect joined.correcting(2, 3, 'c') fails :protected(2)
 }
 
@@ -141,7 +134,7 @@ test "a stretch that isn't some whole runs is refused" {
   expect found.correcting(3, 2, 'b') fails :backwards
   expect found.correcting(2, 4, 'b') fails :out_of_range(4)
   expect found.correcting(-1, 2, 'b') fails :out_of_range(-1)
-  expect marked(found.correcting(0, 2, 'b').runs) == "b10! w5"
+  expect shown(found.correcting(0, 2, 'b').runs) == "b10! w5"
 }
 
 test "a timeline with no items can't be corrected" {
@@ -154,14 +147,14 @@ test "a timeline with no items can't be corrected" {
 test "a stretch can only hold a protected run if that keeps its label" {
   found = day("d5 w1 s5").protecting(run => run.label == 'w')
   expect found.correcting(each(0, 1), each(2, 3), 'b') fails :protected(1)
-  expect marked(found.correcting(0, 3, 'w').runs) == "w11!"
-  expect marked(found.correcting(0, 1, 'b').runs) == "b5! w1! s5"
+  expect shown(found.correcting(0, 3, 'w').runs) == "w11!"
+  expect shown(found.correcting(0, 1, 'b').runs) == "b5! w1! s5"
 }
 
 test "a correction can be repeated or widened, but not overruled" {
   corrected = day("d5 w5 s5").correcting(1, 2, 'b')
   expect corrected.correcting(1, 2, 'b').runs == corrected.runs
-  expect marked(corrected.correcting(1, 3, 'b').runs) == "d5 b10!"
+  expect shown(corrected.correcting(1, 3, 'b').runs) == "d5 b10!"
   expect corrected.correcting(1, 2, each('c', 'w')) fails :protected(1)
 }
 
@@ -250,11 +243,11 @@ test "corrections that don't overlap can be made in any order, and give the same
 
 test "confirming one cleaned run can erase the next, unless that's confirmed too" {
   found = day("d20 w1 s6 d3 w10")
-  expect outcome(found.clean(3, limits: commute_limits)).0 == "d21 s6 w13"
+  expect shown(found.clean(3, limits: commute_limits).runs) == "d21 s6 w13"
 
   drive = found.correcting(0, 2, 'd')
-  expect outcome(drive.clean(3, limits: commute_limits)).0 == "d30 w10"
-  expect outcome(drive.correcting(2, 3, 's').clean(3, limits: commute_limits)).0 == "d21 s6 w13"
+  expect shown(drive.clean(3, limits: commute_limits).runs) == "d30! w10"
+  expect shown(drive.correcting(2, 3, 's').clean(3, limits: commute_limits).runs) == "d21! s6! w13"
 }
 
 test "confirming every cleaned run, in any order, keeps the day as it was shown" {
@@ -263,11 +256,12 @@ test "confirming every cleaned run, in any order, keeps the day as it was shown"
   for _ in 0..1000 {
     found = draw_day(edit rng)
     timeline = corrected_by(found, draw_corrections(edit rng, found).first_items(rng.below(3)))
-    shown = timeline.clean(3, limits: limits)
+    before = timeline.clean(3, limits: limits)
     var confirmations =
-      shown.runs.map(run => Correction { start: run.start, end: run.end, label: run.label })
+      before.runs.map(run => Correction { start: run.start, end: run.end, label: run.label })
     rng.shuffle(edit confirmations)
-    expect outcome(corrected_by(timeline, confirmations).clean(3, limits: limits))
-      == (outcome(shown).0, [])
+    after = corrected_by(timeline, confirmations).clean(3, limits: limits)
+    expect after.runs == before.runs.map(run => Run { ..run, is_protected: true })
+    expect after.relabeled.is_empty()
   }
 }

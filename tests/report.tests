@@ -1,9 +1,9 @@
 import streaks { Relabel }
-import ./letters { timeline }
+import ./days { day }
 
 test "each relabeled item is listed once, with its first label and its last" {
   // The s becomes a w, and then a d.
-  expect timeline("swwdddd").clean(4).relabeled == [
+  expect day("swwdddd").clean(4).relabeled == [
     Relabel<Char> { index: 0, from: 's', to: 'd' },
     Relabel<Char> { index: 1, from: 'w', to: 'd' },
     Relabel<Char> { index: 2, from: 'w', to: 'd' },
@@ -11,12 +11,12 @@ test "each relabeled item is listed once, with its first label and its last" {
 }
 
 test "an item that gets its own label back isn't listed" {
-  cleaned = timeline("dddwwdwwddd").clean(6)
+  cleaned = day("dddwwdwwddd").clean(6)
   expect cleaned.relabeled.map(change => change.index) == [3, 4, 6, 7]
 }
 
 test "the longest streaks are those after cleaning, and the earlier wins a tie" {
-  longest = timeline("wwwsssddsddwww").clean(2).longest
+  longest = day("wwwsssddsddwww").clean(2).longest
   expect longest.map(run => "{run.label}{run.length} at {run.start}")
     == ["d5 at 6", "w3 at 0", "s3 at 3"]
 }
@@ -28,6 +28,6 @@ test "a streak is measured by length, and not by its number of items" {
 }
 
 test "there's nothing to report about no items" {
-  cleaned = timeline("").clean(3)
+  cleaned = day("").clean(3)
   expect cleaned.longest.is_empty() and cleaned.relabeled.is_empty()
 }

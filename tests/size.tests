@@ -1,5 +1,5 @@
 import streaks { Cleaned, Limits, Run }
-import ./letters { timeline }
+import ./days { day }
 
 // Work that grew with the square of the number of runs would run out of time here.
 test "a hundred thousand runs fold into one" {
@@ -20,7 +20,7 @@ test "runs that add up to the largest Int are bridged or absorbed without overfl
 
 test "a long break that's refused isn't read again each time its side grows" {
   letters = "d" + "ws".repeat(200_000) + "f" + "dw".repeat(200_000) + "d"
-  cleaned = timeline(letters)
+  cleaned = day(letters)
     .protecting(run => run.label == 'f')
     .clean(0, bridge_under: letters.size, may_take: (neighbor, _) => neighbor.label == 'd')
   expect cleaned.runs.size == 400_003
