@@ -39,6 +39,12 @@ test "a scrap goes only to a neighbor that may take it" {
   expect shown(day("dddwssss").clean(3, may_take: (_, _) => false).runs) == "d3 w1 s4"
 }
 
+test "a scrap between two runs with one label joins both, if either may take it" {
+  (legs, expected) = each(("d9 w1 d4", "d14"), ("d4 w1 d4", "d4 w1 d4"))
+  cleaned = day(legs).clean(3, bridge_under: 0, may_take: (neighbor, _) => neighbor.length >= 5)
+  expect shown(cleaned.runs) == expected
+}
+
 test "a scrap that was refused gets another turn when its neighbor changes" {
   cleaned = day("abbdddccw").clean(3, may_take: (neighbor, _) => neighbor.length >= 3)
   expect shown(cleaned.runs) == "d9"

@@ -131,8 +131,30 @@ test "a spike is bridged in readings that were grouped by a neighbor test" {
   expect cleaned.runs.map(run => (run.start, run.end)) == [(0, 5), (5, 8)]
 }
 
+test "a spike of two unlike readings is only bridged with a look_past of 2" {
+  (look_past, expected) = each((1, [(0, 5), (3, 3)][..]), (2, [(0, 8)][..]))
+  readings = [20, 20, 20, 95, 60, 20, 20, 20]
+  cleaned = streaks.by_neighbors(readings, (a, b) => (a - b).abs() <= 1, _ => 1, look_past).clean(3)
+  expect cleaned.runs.map(run => (run.label, Int(run.length))) == expected
+  expect cleaned.relabeled.map(change => (change.index, change.from, change.to))
+    == [(3, 1, 0), (4, 2, 0)]
+}
+
 test "blips can be joined into a run, unless may_take asks for a long neighbor" {
   found = day("ddddwwdwwdddd")
   expect_cleaned(found.clean(3), "d4 w5 d4", [(6, 'd', 'w')])
   expect shown(found.clean(3, may_take: (neighbor, _) => neighbor.length >= 3).runs) == "d13"
+}
+
+test "asking for a long neighbor can erase a noisy trip" {
+  found = day("s30 w1 d2 w1 d2 w1 d2 s30")
+  expect_cleaned(found.clean(3), "s31 d8 s30", [(1, 'w', 's'), (3, 'w', 'd'), (5, 'w', 'd')])
+  expect_cleaned(found.clean(3, may_take: (neighbor, _) => neighbor.length >= 3), "s69", [
+    (1, 'w', 's'),
+    (2, 'd', 's'),
+    (3, 'w', 's'),
+    (4, 'd', 's'),
+    (5, 'w', 's'),
+    (6, 'd', 's'),
+  ])
 }

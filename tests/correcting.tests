@@ -126,6 +126,16 @@ test "timelines can be compared, and be keys" {
   expect Set.of([found, joined, joined.correcting(1, 2, 'b')]).size == 2
 }
 
+test "timelines with the same runs are only equal if they'd answer a correction alike" {
+  joined = day("b5 d5 s5").correcting(1, 2, 'b')
+  whole = day("b5 d5 s5").correcting(0, 2, 'b')
+  expect shown(joined.runs) == "b10! s5" and whole.runs == joined.runs
+  expect joined != whole
+  expect shown(joined.correcting(0, 1, 'c').runs) == "c5! b5! s5"
+  expect whole.correcting(0, 1, 'c') fails :inside_run(1)
+  expect joined.correcting(0, 2, 'b') == whole
+}
+
 test "a stretch that isn't some whole runs is refused" {
   found = day("d5 d5 w5")
   expect found.correcting(0, 1, 'b') fails :inside_run(1)
@@ -149,6 +159,24 @@ test "a stretch can only hold a protected run if that keeps its label" {
   expect found.correcting(each(0, 1), each(2, 3), 'b') fails :protected(1)
   expect shown(found.correcting(0, 3, 'w').runs) == "w11!"
   expect shown(found.correcting(0, 1, 'b').runs) == "b5! w1! s5"
+}
+
+test "a last run that's protected can only be relabeled by correcting it first" {
+  found = day("s9 d10 w1 d10")
+  pinned = found.protecting(run => run.end == 4)
+  expect pinned.correcting(1, 4, 'b') fails :protected(3)
+  expect shown(pinned.correcting(1, 4, 'd').runs) == "s9 d21!"
+  expect shown(found.correcting(1, 4, 'b').protecting(run => run.end == 4).runs) == "s9 b21!"
+}
+
+test "a correction that's wrong in two ways is refused for the first" {
+  found = day("d5 d5 w5 w5").protecting(run => run.label == 'w')
+  expect found.correcting(9, 9, 'b') fails :empty
+  expect found.correcting(9, -1, 'b') fails :backwards
+  expect found.correcting(-1, 9, 'b') fails :out_of_range(-1)
+  expect found.correcting(1, 9, 'b') fails :out_of_range(9)
+  expect found.correcting(1, 3, 'b') fails :inside_run(1)
+  expect found.correcting(2, 3, 'b') fails :inside_run(3)
 }
 
 test "a correction can be repeated or widened, but not overruled" {

@@ -1,5 +1,5 @@
 import streaks { Cleaned, Limits }
-import ./days { commute_limits, day, expect_cleaned }
+import ./days { commute_limits, day, expect_cleaned, shown }
 
 fn only(label: Char, limits: Limits) -> Map<Char, Limits> { Map.of_pairs([(label, limits)]) }
 
@@ -85,6 +85,11 @@ test "a break that lacked support gets another turn when either side grows" {
 test "a lack of support doesn't keep a scrap from being absorbed" {
   limits = only('d', Limits { support: 99 })
   expect_cleaned(day("d9 w2 d9").clean(3, limits: limits), "d20", [(1, 'w', 'd')])
+}
+
+test "a short break that absorbing leaves isn't bridged" {
+  expect_cleaned(commute("d30 s4 w2 s1 d30"), "d34 w2 d31", [(1, 's', 'd'), (3, 's', 'd')])
+  expect shown(commute("d34 w2 d31").runs) == "d67"
 }
 
 test "any limit can be as large as a length can be" {
