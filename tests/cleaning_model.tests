@@ -1,31 +1,8 @@
-// Compares the package with a slow, plain version. That one keeps a label for each item, and finds
-// all the runs again after every change.
+// Compares cleaning with a slow, plain version. That one keeps a label for each item, and finds all
+// the runs again after every change.
 import random
-import streaks { BadCorrection, Limits, Relabel, Run, Timeline }
-
-type Label = Int where 0 <= it <= 3
-type Small = Int where 0 <= it <= 3
-type Limit = Int where 0 <= it <= 12
-
-data Item { label: Label, length: Small, is_protected: Bool }
-
-type Preference = longer | earlier | later | nearest_label
-type Permission = anyone | higher_label | longer_run | arbitrary | all_but_next_label
-
-data Own {
-  minimum: Limit? = none,
-  bridge_under: Limit? = none,
-  firm_length: Limit? = none,
-  support: Limit = 0,
-}
-
-data Rules {
-  minimum: Limit,
-  bridge_under: Limit?,
-  preference: Preference,
-  permission: Permission,
-  own: [Own?; 4] = [none; 4],  // By label.
-}
+import streaks { Limits, Relabel, Run, Timeline }
+import ./inputs { Item, Label, Own, Permission, Rules, Small, draw_items, draw_rules }
 
 fn Rules.own_of(self, label: Label) -> Own { @own[label] else Own {} }
 
@@ -77,7 +54,7 @@ fn Rules.may_take(self, neighbor: Run<Label>, scrap: Run<Label>) -> Bool {
   }
 }
 
-fn plain_runs(items: [Item]) -> List<Run<Label>> {
+pub fn plain_runs(items: [Item]) -> List<Run<Label>> {
   var runs = List<Run<Label>>(), start: Size = 0
   for chunk in items.chunks_by(item => item.label) {
     length = chunk.sum(item => Int(item.length))
@@ -128,7 +105,7 @@ fn make_moves(edit items: List<Item>, allowed: fn([Run<Label>]) -> List<Move>) {
   }
 }
 
-fn timeline_of(items: [Item]) -> Timeline<Label> {
+pub fn timeline_of(items: [Item]) -> Timeline<Label> {
   streaks
     .by_key(items, item => item.label, item => item.length)
     .protecting(run => run.items(items).any(item => item.is_protected))
@@ -136,7 +113,7 @@ fn timeline_of(items: [Item]) -> Timeline<Label> {
 
 fn compare(items: [Item], rules: Rules) { compare_cleaning(timeline_of(items), items, rules) }
 
-fn compare_cleaning(timeline: Timeline<Label>, items: [Item], rules: Rules) {
+pub fn compare_cleaning(timeline: Timeline<Label>, items: [Item], rules: Rules) {
   cleaned = timeline.clean(
     rules.minimum,
     bridge_under: rules.bridge_under,
@@ -182,18 +159,9 @@ test "it agrees with the model on generated items" (items: List<Item>, rules: Ru
 test "it agrees with the model on long, noisy lists" {
   var rng = random.new(2027)
   for _ in 0..1500 {
-    items = List.filled_by(rng.below(60), _ => Item {
-      label: rng.below(4),
-      length: rng.below(4),
-      is_protected: rng.below(20) == 0,
-    })
-
-    compare(items, Rules {
-      minimum: rng.below(13),
-      bridge_under: if rng.below(3) == 0 { none } else { rng.below(13) },
-      preference: Preference.all[rng.below(4)],
-      permission: Permission.all[rng.below(Permission.all.size)],
-    })
+    items = draw_items(edit rng, fewer_than: 60, protected_one_in: 20)
+    rules = draw_rules(edit rng, Permission.all[rng.below(Permission.all.size)])
+    compare(items, Rules { ..rules, own: [none; 4] })
   }
 }
 
@@ -201,13 +169,9 @@ test "it agrees with the model on long, noisy lists" {
 test "it agrees with the model on lists in which most items have no length" {
   var rng = random.new(11)
   permission = each(Permission.all)
+  lengths: List<Small> = List<Small>.filled(8, 0) + [1, 2]
   for _ in 0..1000 {
-    items = List.filled_by(rng.below(24), _ => Item {
-      label: rng.below(4),
-      length: if rng.below(5) == 0 { 1 + rng.below(2) } else { 0 },
-      is_protected: rng.below(40) == 0,
-    })
-
+    items = draw_items(edit rng, fewer_than: 24, protected_one_in: 40, lengths: lengths)
     compare(items, Rules {
       minimum: 0,
       bridge_under: rng.below(4),
@@ -217,41 +181,17 @@ test "it agrees with the model on lists in which most items have no length" {
   }
 }
 
-fn draw_limit(edit rng: random.Rng, most: Limit) -> Limit? {
-  if rng.below(3) == 0 { none } else { rng.below(most + 1) }
-}
-
-fn draw_own(edit rng: random.Rng, most: Limit) -> Own? {
-  if rng.below(5) == 0 { return none }
-  Own {
-    minimum: draw_limit(edit rng, most),
-    bridge_under: draw_limit(edit rng, most),
-    firm_length: draw_limit(edit rng, most),
-    support: draw_limit(edit rng, most) else 0,
-  }
-}
-
 test "it agrees with the model when labels have their own limits" {
   var rng = random.new(14)
   permission = each(Permission.all)
 
   // Where most items have no length, only small limits make a difference.
-  (one_length_in, most) = each((1, 12), (4, 4))
+  (zero_count, most) = each((1, 12), (13, 4))
+  lengths: List<Small> = List<Small>.filled(zero_count, 0) + [1, 2, 3]
   for _ in 0..500 {
-    items = List.filled_by(rng.below(40), _ => Item {
-      label: rng.below(4),
-      length: if rng.below(one_length_in) == 0 { rng.below(4) } else { 0 },
-      is_protected: rng.below(40) == 0,
-    })
-
-    var rules = Rules {
-      minimum: draw_limit(edit rng, most) else 0,
-      bridge_under: draw_limit(edit rng, most),
-      preference: Preference.all[rng.below(4)],
-      permission,
-    }
-
-    for edit own in rules.own { own = draw_own(edit rng, most) }
+    items = draw_items(edit rng, fewer_than: 40, protected_one_in: 40, lengths: lengths)
+    var rules = draw_rules(edit rng, permission, most)
+    if rng.below(3) == 0 { rules.minimum = 0 }
     compare(items, rules)
   }
 }
@@ -270,102 +210,5 @@ test "it agrees with the model on every list of up to six items" {
       labels = List<Int>.filled_by(size, index => code / 3.pow(index) % 3)
       compare(labels.map(label => Item { label, length: 1, is_protected: false }), rules)
     }
-  }
-}
-
-// A stretch that the caller corrected, or a run that they protected.
-data Fixed { start: Int, end: Int, label: Label, is_correction: Bool }
-
-// All that the caller has done. The items are edited by hand to match.
-data History { found: List<Run<Label>>, items: List<Item>, fixed: List<Fixed> = [] }
-
-fn History.refusal(self, start: Int, end: Int, label: Label) -> BadCorrection? {
-  if end <= start {
-    return if end == start { :empty } else { :backwards }
-  }
-
-  if start < 0 or end > @items.size {
-    return :out_of_range(if start < 0 { start } else { end })
-  }
-
-  for at in [start, end] {
-    if @found.any(run => run.start < at < run.end)
-        or @fixed.any(made => made.is_correction and made.start < at < made.end) {
-      return :inside_run(at)
-    }
-  }
-
-  relabeled = @fixed.filter(made => made.start < end and start < made.end and made.label != label)
-  :protected(try relabeled.map(made => made.start).min())
-}
-
-fn History.fix(edit self, made: Fixed) {
-  @fixed.push(made)
-  for index in made.start..made.end {
-    @items[index] = Item { ..@items[index], label: made.label, is_protected: true }
-  }
-}
-
-fn compare_correction(
-  edit timeline: Timeline<Label>,
-  edit history: History,
-  start: Int,
-  end: Int,
-  label: Label,
-) {
-  refusal = history.refusal(start, end, label)
-  timeline = timeline.correcting(start, end, label) catch reason {
-    expect refusal == reason
-    return
-  }
-
-  expect refusal is none
-  history.fix(Fixed { start, end, label, is_correction: true })
-  expect timeline.runs == plain_runs(history.items)
-}
-
-fn compare_protecting(edit timeline: Timeline<Label>, edit history: History, chosen: [Int]) {
-  timeline = timeline.protecting(run => chosen.any(index => run.start <= index < run.end))
-  for run in plain_runs(history.items) {
-    if chosen.any(index => run.start <= index < run.end) {
-      history.fix(Fixed { start: run.start, end: run.end, label: run.label, is_correction: false })
-    }
-  }
-
-  expect timeline.runs == plain_runs(history.items)
-}
-
-test "corrections agree with editing the items and grouping them again" {
-  var rng = random.new(17)
-  permission = each(Permission.all)
-
-  // With two labels, most stretches join a neighbor.
-  label_count = each(2, 4)
-  for _ in 0..300 {
-    items = List.filled_by(rng.below(30), _ => Item {
-      label: rng.below(label_count),
-      length: rng.below(4),
-      is_protected: false,
-    })
-
-    var timeline = timeline_of(items), history = History { found: plain_runs(items), items }
-    pinned = List<Int>.filled_by(items.size, index => index).filter(_ => rng.below(20) == 0)
-    compare_protecting(edit timeline, edit history, pinned)
-    for _ in 0..rng.below(40) {
-      start = rng.below(items.size + 3) - 1
-      end = start + rng.below(8) - 1
-      compare_correction(edit timeline, edit history, start, end, rng.below(label_count))
-      if rng.below(8) == 0 { compare_protecting(edit timeline, edit history, [start]) }
-    }
-
-    var rules = Rules {
-      minimum: rng.below(13),
-      bridge_under: draw_limit(edit rng, 12),
-      preference: Preference.all[rng.below(4)],
-      permission,
-    }
-
-    for edit own in rules.own { own = draw_own(edit rng, 12) }
-    compare_cleaning(timeline, history.items, rules)
   }
 }
