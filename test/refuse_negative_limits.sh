@@ -2,13 +2,8 @@
 # A negative limit panics, which a test can't expect, so this runs a program that passes one.
 set -eu
 
-package=$PWD
-caller=$(mktemp -d)
-trap 'rm -rf "$caller"' EXIT
-cd "$caller"
+. test/helpers/enter_caller.sh
 
-stet new . tool empty --name caller
-stet add "$package" local/streaks
 cat > src/main.stet <<END
 import local/streaks
 

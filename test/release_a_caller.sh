@@ -6,13 +6,8 @@
 set -eu
 [ $# -gt 0 ] || set -- '"{word}"' '[Int(word.size), 0]'
 
-package=$PWD
-caller=$(mktemp -d)
-trap 'rm -rf "$caller"' EXIT
-cd "$caller"
+. test/helpers/enter_caller.sh
 
-stet new . tool empty --name caller
-stet add "$package" local/streaks
 for label in "$@"; do
   cat > src/main.stet <<END
 import local/streaks

@@ -3,13 +3,8 @@
 # that the positions which it's given lie within its list.
 set -eu
 
-package=$PWD
-caller=$(mktemp -d)
-trap 'rm -rf "$caller"' EXIT
-cd "$caller"
+. test/helpers/enter_caller.sh
 
-stet new . tool empty --name caller
-stet add "$package" local/streaks
 cat > src/main.stet <<END
 must only panic explicitly
 

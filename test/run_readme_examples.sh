@@ -2,13 +2,8 @@
 # Runs each whole program in README.md, and compares what it prints with the text that follows it.
 set -eu
 
-package=$PWD
-caller=$(mktemp -d)
-trap 'rm -rf "$caller"' EXIT
-cd "$caller"
+. test/helpers/enter_caller.sh
 
-stet new . tool empty --name caller
-stet add "$package" local/streaks
 awk '
   /^```stet/ { block = "code"; code = ""; next }
   /^```text/ { block = "text"; count++; printf "%s", code > (count ".example"); next }
