@@ -69,3 +69,19 @@ longest [4]
 relabeled 2
 by test [1, 2, 1, 3, 4]
 END
+
+# One that only groups and cleans Ints can rule out every panic.
+cat > src/main.stet <<END
+must not panic
+
+import local/streaks
+
+fn main() {
+  sizes = Env.args().map(word => Int(word.size))
+  cleaned = streaks.by_key(sizes, size => size, _ => 1).clean(minimum: 2)
+  for run in cleaned.runs { Console.print("{run.items(sizes)}") }
+}
+END
+
+stet release
+test "$(out/main a a bb a)" = "[1, 1, 2, 1]"
