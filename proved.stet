@@ -8,10 +8,11 @@ part core/proofs/corrections, core/proofs/items
 import ./core/correcting { can_correct, holds_stretch, joins_only_stretch }
 import ./core/limits as label_limits { AllLimits }
 import ./core/parts { parts_have_runs }
+import ./core/promises { keeps_long, keeps_protected }
 import ./core/report
 import ./core/run {
-  covering_runs_are_in_order, covers, every_item_has_a_run, joins_whole_runs, keeps_long,
-  keeps_protected, measures, neighbors_differ, total_length,
+  covering_runs_are_in_order, covers, every_item_has_a_run, joins_whole_runs, measures,
+  neighbors_differ, total_length,
 }
 import ./streaks { Cleaned, Length, Limits, Relabel, Run, Timeline }
 

@@ -9,10 +9,10 @@ import ./core/correcting
 import ./core/grouping
 import ./core/limits as label_limits { AllLimits }
 import ./core/parts as joining { Parts, are_parts_of }
+import ./core/promises { is_fully_absorbed, keeps_long, keeps_protected, obeys_may_take }
 import ./core/report
 import ./core/run as base {
-  covering_runs_are_in_order, covers, is_fully_absorbed, joins_whole_runs, keeps_long,
-  keeps_protected, measures, neighbors_differ, obeys_may_take, total_length,
+  covering_runs_are_in_order, covers, joins_whole_runs, measures, neighbors_differ, total_length,
 }
 
 // A length that isn't negative, in the caller's own unit.

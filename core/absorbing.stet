@@ -2,7 +2,8 @@
 
 import ./chain { Chain }
 import ./limits { AllLimits }
-import ./run { Length, Run, may_have_label }
+import ./promises { may_have_label }
+import ./run { Length, Run }
 
 // A scrap as it was when it was queued. The shortest comes first, and then the earliest.
 type Scrap { length: Length, at: Size }

@@ -2,9 +2,10 @@
 
 import ./chain { Chain }
 import ./limits { AllLimits }
+import ./promises { may_have_label }
 import ./run {
-  Length, Run, are_in_order, is_joined, may_have_label, neighbors_differ, parts_add_up,
-  parts_fit_between, total_length,
+  Length, Run, are_in_order, is_joined, neighbors_differ, parts_add_up, parts_fit_between,
+  total_length,
 }
 
 // The break between the runs in two slots, as it was when it was queued. Those runs are its sides,

@@ -3,9 +3,10 @@
 // Each run that was found has a slot. When runs are joined, the first one's slot holds the result,
 // and the others are retired. So slots are always in the order of their runs.
 
+import ./promises { keeps_protected, may_have_label }
 import ./run {
-  Length, Run, are_in_order, covers, is_joined, joins_whole_runs, keeps_protected, may_have_label,
-  neighbors_differ, parts_add_up, total_length,
+  Length, Run, are_in_order, covers, is_joined, joins_whole_runs, neighbors_differ, parts_add_up,
+  total_length,
 }
 
 pub data Slot<Label> {

@@ -3,9 +3,8 @@
 part proofs/correcting
 
 import ./parts { Parts, lie_within, parts_have_runs }
-import ./run {
-  Run, covering_runs_are_in_order, covers, every_item_has_a_run, keeps_protected, total_length,
-}
+import ./promises { keeps_protected }
+import ./run { Run, covering_runs_are_in_order, covers, every_item_has_a_run, total_length }
 
 pub type BadCorrection =
   | empty
