@@ -12,7 +12,7 @@ import ./core/promises { keeps_long, keeps_protected }
 import ./core/report
 import ./core/run {
   covering_runs_are_in_order, covers, every_item_has_a_run, joins_whole_runs, measures,
-  neighbors_differ, total_length,
+  neighbors_differ, overlap, reaches_into, total_length,
 }
 import ./streaks { Cleaned, Length, Limits, Relabel, Run, Timeline }
 
@@ -88,7 +88,7 @@ pub fn clean_by_any_rules(
     every run in result.runs {
       every part in timeline.runs {
         is_real = part.length >= minimum and part.length >= minimum_of(part.label, minimum, limits)
-        if is_real and part.start < run.end and run.start < part.end { run.label == part.label }
+        if is_real and has_item_in(run, part.start, part.end) { run.label == part.label }
       }
     }
   }
@@ -257,7 +257,7 @@ pub fn correct_and_clean(
   claim if succeeds {
     every made in corrections {
       every run in result.runs {
-        if made.start < run.end and run.start < made.end { run.label == made.label }
+        if has_item_in(run, made.start, made.end) { run.label == made.label }
       }
     }
   }
@@ -296,6 +296,11 @@ pub fn correct_and_clean(
   }
 
   clean_by_any_rules(corrected, minimum, bridge_under, scores, allowed, limits)
+}
+
+// This restates overlapping, so that the claims here don't rest on the package's test for it.
+spec fn has_item_in(run: Run<Int>, start: Int, end: Int) -> Bool {
+  max(run.start, start) < min(run.end, end)
 }
 
 // An item is reported just if it's in a run that has another label, and with those two labels.

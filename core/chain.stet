@@ -5,8 +5,8 @@
 
 import ./promises { keeps_protected, may_have_label }
 import ./run {
-  Length, Run, are_in_order, covers, is_joined, joins_whole_runs, neighbors_differ, parts_add_up,
-  total_length,
+  Length, Run, are_in_order, covers, is_joined, joins_whole_runs, neighbors_differ, overlap,
+  parts_add_up, total_length,
 }
 
 pub data Slot<Label> {
@@ -187,7 +187,7 @@ pub fn Chain.runs(self) -> List<Run<Label>> {
   claim joins_whole_runs(@found, result) and keeps_protected(@found, result)
   claim every k, part in @found {
     every run in result {
-      if part.start < run.end and run.start < part.end { run.label == @labels[k].label }
+      if overlap(part, run) { run.label == @labels[k].label }
     }
   }
 

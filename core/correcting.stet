@@ -4,7 +4,9 @@ part proofs/correcting
 
 import ./parts { Parts, lie_within, parts_have_runs }
 import ./promises { keeps_protected }
-import ./run { Run, covering_runs_are_in_order, covers, every_item_has_a_run, total_length }
+import ./run {
+  Run, covering_runs_are_in_order, covers, every_item_has_a_run, reaches_into, spans, total_length,
+}
 
 pub type BadCorrection =
   | empty
@@ -64,7 +66,7 @@ pub fn correct_stretch<Label: Equal + Copy + Owned>(
   }
 
   // A user's release proves this again for their own labels, and is slow to find it unaided.
-  prove sums_whole_runs(stretch, runs)
+  prove spans_whole_runs(stretch, runs)
 
   spec spliced = runs[..first] + [stretch] + runs[last + 1..]
   runs[first] = stretch
@@ -88,7 +90,7 @@ pub spec fn can_correct<Label: Equal>(
     and (any run in runs { run.start == start })
     and (any run in runs { run.end == end })
     and every run in runs {
-      if run.is_protected and run.start < end and start < run.end { run.label == label }
+      if run.is_protected and reaches_into(run, start, end) { run.label == label }
     }
 }
 
@@ -131,7 +133,7 @@ pub spec fn joins_only_stretch<Label: Equal>(
     if part.end <= start or end <= part.start {
       found.has(part)
     } else {
-      part.start == start and part.end == end and sums_whole_runs(part, found)
+      part.start == start and part.end == end and spans_whole_runs(part, found)
     }
   })
     and every part in found {
@@ -140,14 +142,10 @@ pub spec fn joins_only_stretch<Label: Equal>(
 }
 
 // The run spans some whole found runs, and is as long as they are together.
-spec fn sums_whole_runs<Label>(run: Run<Label>, found: [Run<Label>]) -> Bool {
+spec fn spans_whole_runs<Label>(run: Run<Label>, found: [Run<Label>]) -> Bool {
   opaque
 
   any first in 0..found.size {
-    any last in first..found.size {
-      run.start == found[first].start
-        and run.end == found[last].end
-        and run.length == total_length(found[first..last + 1])
-    }
+    any last in first..found.size { spans(run, found, first, last + 1) }
   }
 }

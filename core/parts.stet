@@ -5,7 +5,7 @@ part proofs/parts
 
 import ./run {
   Run, covering_runs_are_in_order, covers, every_item_has_a_run, is_joined, joins_whole_runs,
-  neighbors_differ, parts_add_up, total_length,
+  neighbors_differ, overlap, parts_add_up, total_length,
 }
 
 // Each part is a correction's stretch, or a found run that no correction holds. So neighbors may
@@ -132,7 +132,7 @@ pub spec fn are_parts_of<Label: Equal>(parts: [Run<Label>], runs: [Run<Label>]) 
 pub spec fn lie_within<Label: Equal>(parts: [Run<Label>], runs: [Run<Label>]) -> Bool {
   every run in runs {
     every part in parts {
-      if part.start < run.end and run.start < part.end { lies_in(part, run) }
+      if overlap(part, run) { lies_in(part, run) }
     }
   }
 }

@@ -1,15 +1,13 @@
 // What cleaning promises of its runs. Correcting makes the first of these promises too.
 
 import ./limits { AllLimits }
-import ./run { Run }
+import ./run { Run, overlap }
 
 // No item of a protected run in found has another label in cleaned, or has lost its protection.
 pub spec fn keeps_protected<Label: Equal>(found: [Run<Label>], cleaned: [Run<Label>]) -> Bool {
   every run in cleaned {
     every part in found {
-      if part.is_protected and part.start < run.end and run.start < part.end {
-        run.label == part.label and run.is_protected
-      }
+      if part.is_protected and overlap(part, run) { run.label == part.label and run.is_protected }
     }
   }
 }
@@ -24,7 +22,7 @@ pub spec fn keeps_long<Label: Key + Copy + Owned>(
   every run in cleaned {
     every part in found {
       is_real = part.length >= limits.minimum(part.label) and limits.resists_bridges(part, found)
-      if is_real and part.start < run.end and run.start < part.end { run.label == part.label }
+      if is_real and overlap(part, run) { run.label == part.label }
     }
   }
 }
@@ -37,7 +35,7 @@ pub spec fn obeys_may_take<Label: Equal>(
 ) -> Bool {
   every run in cleaned {
     every part in found {
-      if part.start < run.end and run.start < part.end { may_have_label(part, run.label, may_take) }
+      if overlap(part, run) { may_have_label(part, run.label, may_take) }
     }
   }
 }

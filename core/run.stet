@@ -19,6 +19,13 @@ pub fn Run.items<Label, Item>(self, all: [Item]) -> [Item] {
   all[@start..@end]
 }
 
+pub spec fn overlap<Label>(a: Run<Label>, b: Run<Label>) -> Bool { reaches_into(a, b.start, b.end) }
+
+// The run overlaps the positions start..end.
+pub spec fn reaches_into<Label>(run: Run<Label>, start: Int, end: Int) -> Bool {
+  run.start < end and start < run.end
+}
+
 // The runs cover the positions 0..item_count in order, with no gap, no overlap and no empty run.
 pub spec fn covers<Label>(runs: [Run<Label>], item_count: Int) -> Bool {
   if runs.size == 0 { return item_count == 0 }
@@ -68,12 +75,17 @@ pub spec fn is_joined<Label: Equal>(
 ) -> Bool {
   opaque
 
+  spans(run, found, from, to)
+    and run.is_protected == (any k in from..to { found[k].is_protected })
+    and any k in from..to { found[k].label == run.label }
+}
+
+// The run starts and ends where found[from..to] do, and is as long as they are together.
+pub spec fn spans<Label>(run: Run<Label>, found: [Run<Label>], from: Int, to: Int) -> Bool {
   0 <= from < to <= found.size
     and run.start == found[from].start
     and run.end == found[to - 1].end
     and run.length == total_length(found[from..to])
-    and run.is_protected == (any k in from..to { found[k].is_protected })
-    and any k in from..to { found[k].label == run.label }
 }
 
 pub spec fn total_length<Label>(runs: [Run<Label>]) -> Int { runs.sum(run => run.length) }

@@ -47,14 +47,12 @@ proof fn leaves_the_other_possible(
 
   cuts_no_part(parts, item_count, made)
   prove every part in parts {
-    if part.start < other.end and other.start < part.end and other.start < other.end {
+    if reaches_into(part, other.start, other.end) and other.start < other.end {
       corrected.has(part)
     }
   }
 
   prove every part in corrected {
-    if part.start < other.end and other.start < part.end and other.start < other.end {
-      parts.has(part)
-    }
+    if reaches_into(part, other.start, other.end) and other.start < other.end { parts.has(part) }
   }
 }

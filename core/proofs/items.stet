@@ -105,8 +105,8 @@ proof fn safe_runs_are_kept(
 
   claim every run in cleaned {
     every part in found {
-      overlaps = part.start < run.end and run.start < part.end
-      if overlaps and is_safe(part.label, part.length, items, minimum, bridge_under, limits) {
+      if overlap(part, run)
+          and is_safe(part.label, part.length, items, minimum, bridge_under, limits) {
         run.label == part.label
       }
     }
