@@ -3,10 +3,10 @@
 // A function that takes a closure is proved for the closures that it's given. Those here read their
 // answers from data that could be anything, so they stand for any that a caller could write.
 
-part core/proofs/corrections, core/proofs/items
+part core/proofs/proved/items, core/proofs/proved/sequences
 
 import ./core/correcting { can_correct, holds_stretch, joins_only_stretch }
-import ./core/limits as label_limits { AllLimits }
+import ./core/limits { AllLimits }
 import ./core/parts { parts_have_runs }
 import ./core/promises { keeps_long, keeps_protected }
 import ./core/report
@@ -86,9 +86,12 @@ pub fn clean_by_any_rules(
   // Unless a break limit is given, no label's minimum can cost another label a real run.
   claim if gives_no_break_limit(bridge_under, limits) {
     every run in result.runs {
-      every part in timeline.runs {
-        is_real = part.length >= minimum and part.length >= minimum_of(part.label, minimum, limits)
-        if is_real and has_item_in(run, part.start, part.end) { run.label == part.label }
+      every found_run in timeline.runs {
+        is_real = found_run.length >= minimum
+          and found_run.length >= minimum_of(found_run.label, minimum, limits)
+        if is_real and has_item_in(run, found_run.start, found_run.end) {
+          run.label == found_run.label
+        }
       }
     }
   }
@@ -160,11 +163,11 @@ pub fn group_and_clean(
     }
   }
 
-  // An item that's pinned, or part of a long stretch, keeps its label.
+  // An item that's pinned, or in a long enough row, keeps its label.
   claim if succeeds {
     every run in result.runs {
       every i in run.start..run.end {
-        if items[i].is_pinned or is_in_safe_stretch(items, i, minimum, bridge_under, limits) {
+        if items[i].is_pinned or is_in_safe_row(items, i, minimum, bridge_under, limits) {
           run.label == items[i].label
         }
       }
@@ -179,22 +182,24 @@ pub fn group_and_clean(
   proof changes_are_of_items(found.runs, cleaned.runs, cleaned.relabeled, items)
   proof joining_keeps_pins_and_labels(found.runs, cleaned.runs, items)
   prove every i in 0..items.size {
-    any part in found.runs {
-      part.start <= i < part.end
-        and part.label == items[i].label
-        and (if items[i].is_pinned { part.is_protected })
-        and (if is_in_safe_stretch(items, i, minimum, bridge_under, limits) {
-          is_safe(part.label, part.length, items, minimum, bridge_under, limits)
+    any found_run in found.runs {
+      found_run.start <= i < found_run.end
+        and found_run.label == items[i].label
+        and (if items[i].is_pinned { found_run.is_protected })
+        and (if is_in_safe_row(items, i, minimum, bridge_under, limits) {
+          is_safe(found_run.label, found_run.length, items, minimum, bridge_under, limits)
         })
     }
   } by {
     every_item_has_a_run(found.runs, items.size, i)
     prove every length: Int {
-      every part in found.runs {
-        if part.start <= i < part.end and is_in_stretch(items, i, length) { part.length >= length }
+      every found_run in found.runs {
+        if found_run.start <= i < found_run.end and is_in_row(items, i, length) {
+          found_run.length >= length
+        }
       }
     } by {
-      stretches_lie_in_runs(found.runs, items, i, length)
+      rows_lie_in_runs(found.runs, items, i, length)
     }
   }
 
@@ -343,7 +348,7 @@ spec fn is_safe(
   length >= minimum_of(label, minimum, limits) and (is_firm or fits_no_break)
 }
 
-spec fn is_in_safe_stretch(
+spec fn is_in_safe_row(
   items: [Item],
   index: Size,
   minimum: Length,
@@ -351,18 +356,17 @@ spec fn is_in_safe_stretch(
   limits: Map<Int, Limits>,
 ) -> Bool {
   any length: Int {
-    is_in_stretch(items, index, length)
+    is_in_row(items, index, length)
       and is_safe(items[index].label, length, items, minimum, bridge_under, limits)
   }
 }
 
-// The item at index is one of some adjacent items that have its label, and together reach the
-// limit.
-spec fn is_in_stretch(items: [Item], index: Int, limit: Int) -> Bool {
+// The item at index is in a row of adjacent items that share its label, and reach this length.
+spec fn is_in_row(items: [Item], index: Int, length: Int) -> Bool {
   any start in 0..=index {
     any end in index + 1..=items.size {
       (every i in start..end { items[i].label == items[index].label })
-        and items[start..end].sum(item => item.length) >= limit
+        and items[start..end].sum(item => item.length) >= length
     }
   }
 }

@@ -7,19 +7,19 @@ import ./core/absorbing
 import ./core/bridging
 import ./core/correcting
 import ./core/grouping
-import ./core/limits as label_limits { AllLimits }
-import ./core/parts as joining { Parts, are_parts_of }
+import ./core/limits { AllLimits }
+import ./core/parts { Parts, are_parts_of }
 import ./core/promises { is_fully_absorbed, keeps_long, keeps_protected, obeys_may_take }
 import ./core/report
-import ./core/run as base {
+import ./core/run {
   covering_runs_are_in_order, covers, joins_whole_runs, measures, neighbors_differ, total_length,
 }
 
 // A length that isn't negative, in the caller's own unit.
-pub type Length = base.Length
+pub type Length = run.Length
 
-// A stretch of items with one label: { label, start, end, length, is_protected }.
-pub type Run<Label> = base.Run<Label>
+// Adjacent items with one label: { label, start, end, length, is_protected }.
+pub type Run<Label> = run.Run<Label>
 
 // Why the items couldn't be measured: negative(index) or total_too_large(index).
 pub type BadLength = grouping.BadLength
@@ -92,7 +92,7 @@ pub fn by_neighbors<Item>(
   claim if succeeds { not result.runs.any(run => run.is_protected) }
   claim if succeeds { result.parts() == result.runs }
 
-  // The runs part where the test fails, and nowhere else.
+  // The items are cut where the test fails, and nowhere else.
   claim if succeeds {
     every run in result.runs {
       (run.start == 0 or not belong_together(items[run.start - 1], items[run.start]))
@@ -126,16 +126,16 @@ pub fn Timeline.protecting(self, should_protect: pure fn(Run<Label>) -> Bool) ->
       }
   }
 
-  claim joining.protects_chosen(@parts(), result.parts(), @runs, should_protect)
+  claim parts.protects_chosen(@parts(), result.parts(), @runs, should_protect)
 
   proof covering_runs_are_in_order(@runs, @item_count)
   runs = @runs.map(run => Run { ..run, is_protected: run.is_protected or should_protect(run) })
   before = @joined_from else return Timeline { runs, item_count: @item_count }
-  parts = before.protecting(@runs, should_protect)
-  proof joining.protecting_keeps_parts(
-    before.runs, parts.runs, @runs, runs, @item_count, should_protect,
+  after = before.protecting(@runs, should_protect)
+  proof parts.protecting_keeps_parts(
+    before.runs, after.runs, @runs, runs, @item_count, should_protect,
   )
-  Timeline { runs, item_count: @item_count, joined_from: parts }
+  Timeline { runs, item_count: @item_count, joined_from: after }
 }
 
 // Why a correction was refused: empty, backwards, out_of_range(position), inside_run(position) or
@@ -165,22 +165,30 @@ pub fn Timeline.correcting(self, start: Int, end: Int, label: Label) -> Timeline
 
   proof covering_runs_are_in_order(@runs, @item_count)
   proof correcting.whole_runs_can_be_corrected(@parts(), @runs, @item_count, start, end, label)
-  parts = correcting.correct_stretch(
+  corrected = correcting.correct_stretch(
     (copy @joined_from) else Parts.of(@runs),
     @item_count,
     start,
     end,
     label,
   )
-  runs = joining.join(parts.runs)
-  proof joining.parts_have_runs(parts.runs, runs, @item_count)
-  proof correcting.joining_keeps_outside(@parts(), @runs, parts.runs, runs, @item_count, start, end)
-  joined_from = if parts.runs == runs { none } else { parts }
+  runs = parts.join(corrected.runs)
+  proof parts.parts_have_runs(corrected.runs, runs, @item_count)
+  proof correcting.joining_keeps_outside(
+    @parts(),
+    @runs,
+    corrected.runs,
+    runs,
+    @item_count,
+    start,
+    end,
+  )
+  joined_from = if corrected.runs == runs { none } else { corrected }
   Timeline { runs, item_count: @item_count, joined_from }
 }
 
 // One label's own limits: { minimum, bridge_under, firm_length, support }. Each is optional.
-pub type Limits = label_limits.Limits
+pub type Limits = limits.Limits
 
 // An item whose label changed: { index, from, to }.
 pub type Relabel<Label> = report.Relabel<Label>

@@ -18,8 +18,8 @@ pub fn absorb_scraps<Label: Key + Copy + Owned>(
   claim chain.found == old chain.found
   claim every at in 0..chain.slots.size { not can_absorb(chain, at, limits, may_take) }
   claim if (old chain).obeys(may_take) { chain.obeys(may_take) }
-  claim every k, part in chain.found {
-    if part.length >= limits.minimum(part.label) and (old chain).keeps_label(k) {
+  claim every k, found_run in chain.found {
+    if found_run.length >= limits.minimum(found_run.label) and (old chain).keeps_label(k) {
       chain.keeps_label(k)
     }
   }
@@ -47,8 +47,8 @@ pub fn absorb_scraps<Label: Key + Copy + Owned>(
 
     taker = choose_taker(chain, scrap.at, prefer, may_take) else continue
 
-    // No part of a scrap is longer than the scrap, so none with its label reaches its minimum.
-    proof chain.parts_lie_within(scrap.at)
+    // No found run in a scrap is longer than it, so none with its label reaches its minimum.
+    proof chain.found_runs_fit(scrap.at)
 
     joined = absorb(edit chain, scrap.at, taker)
 
@@ -155,7 +155,7 @@ fn absorb<Label: Equal + Copy + Owned>(edit chain: Chain<Label>, at: Size, taker
     }
   }
 
-  // Only the scrap's own parts are relabeled.
+  // Only the scrap's own found runs are relabeled.
   claim every k, now in chain.labels {
     was = old chain
     now.label

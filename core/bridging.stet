@@ -4,7 +4,7 @@ import ./chain { Chain }
 import ./limits { AllLimits }
 import ./promises { may_have_label }
 import ./run {
-  Length, Run, are_in_order, is_joined, neighbors_differ, parts_add_up, parts_fit_between,
+  Length, Run, are_in_order, is_joined, neighbors_differ, lengths_add_up, lengths_fit_between,
   total_length,
 }
 
@@ -82,7 +82,7 @@ pub fn bridge_breaks<Label: Key + Copy + Owned>(
     breaks.bridge(edit chain, first, last)
 
     // The joined run makes the sides of two breaks longer, and may be allowed to take one that its
-    // parts weren't.
+    // sides weren't.
     breaks.enqueue_after(chain, first)
     if breaks.matches[first].earlier is some(earlier) { breaks.enqueue_after(chain, earlier) }
 
@@ -191,8 +191,8 @@ fn find_blocker<Label: Key + Copy + Owned>(
       return at
     }
 
-    // A run that isn't firm has no firm part with its label, since no part is longer than it.
-    proof chain.parts_lie_within(at)
+    // A run that isn't firm holds no firm found run with its label, since none is longer than it.
+    proof chain.found_runs_fit(at)
     at = slots[at].next
   }
 
@@ -291,16 +291,16 @@ inline fn Breaks.enqueue_after(edit self, chain: Chain<Label>, first: Size) {
   if sides < @limits.support(label) { return }
   prove length == length_between(chain, first, last) by {
     prove is_joined(chain.slots[first].run, @found, first, chain.slots[first].next)
-    parts_add_up(@found, 0, first, chain.slots[first].next)
-    parts_add_up(@found, 0, first, last)
+    lengths_add_up(@found, 0, first, chain.slots[first].next)
+    lengths_add_up(@found, 0, first, last)
   }
 
   // No run in a break is longer than the break, so none of them reaches its limit.
-  proof parts_fit_between(@found, chain.slots[first].next, last)
+  proof lengths_fit_between(@found, chain.slots[first].next, last)
   @queue.push(Break { length, sides, first, last }, goes_before)
 }
 
-// Looks again at breaks whose blockers are now part of the run in slot joined. That can happen to a
+// Looks again at breaks whose blockers are now in the run in slot joined. That can happen to a
 // break many times over, so it's read on from there, and is only queued once the rest of it is
 // clear.
 fn Breaks.retry(

@@ -6,7 +6,7 @@
 import ./promises { keeps_protected, may_have_label }
 import ./run {
   Length, Run, are_in_order, covers, is_joined, joins_whole_runs, neighbors_differ, overlap,
-  parts_add_up, total_length,
+  lengths_add_up, total_length,
 }
 
 pub data Slot<Label> {
@@ -26,10 +26,10 @@ pub type Chain<Label: Equal + Copy + Owned> {
   pub readonly labels: ProofOnly<List<Tag<Label>>>,  // The label that each found run goes by now.
 }
   claim total_length(@found) <= Int.max_value()
-  claim @labels.size == @found.size and labels_parts(@slots, @labels) and are_in_order(@found)
+  claim @labels.size == @found.size and labels_found_runs(@slots, @labels) and are_in_order(@found)
   claim @slots.size == @found.size and (@slots.size == 0 or @slots[0].is_live)
   claim links_forward(@slots) and links_back(@slots) and skips_only_retired(@slots)
-  claim holds_parts(@slots, @found) and protects_parts(@slots, @found)
+  claim holds_found_runs(@slots, @found) and protects_found_runs(@slots, @found)
 
 pub fn Chain.new(runs: [Run<Label>]) -> Chain<Label> {
   proved require neighbors_differ(runs) and are_in_order(runs)
@@ -129,13 +129,13 @@ fn Chain.joined_run(self, first: Size, last: Size, taker: Size) -> Run<Label> {
     invariant joined.length == total_length(@found[first..at])
     invariant joined.is_protected == any k in first..at { @found[k].is_protected }
 
-    // Protection passes to the joined run, so that no later join can relabel a protected part.
+    // Protection passes to the joined run, so no later join can relabel a protected found run.
     invariant every k in first..at {
       if @found[k].is_protected { joined.is_protected and joined.label == @found[k].label }
     }
 
-    // The sum can't overflow, since it's part of the total.
-    proof parts_add_up(@found, first, at, @slots[at].next)
+    // The sum can't overflow, since it's no more than the total.
+    proof lengths_add_up(@found, first, at, @slots[at].next)
     prove is_joined(@slots[at].run, @found, at, @slots[at].next)
     slot = @slots[at]
     joined.end = slot.run.end
@@ -144,7 +144,7 @@ fn Chain.joined_run(self, first: Size, last: Size, taker: Size) -> Run<Label> {
     at = slot.next
   }
 
-  // The taker's label is that of one of its parts.
+  // The taker's label is that of one of its found runs.
   prove is_joined(@slots[taker].run, @found, taker, @slots[taker].next)
   joined
 }
@@ -185,9 +185,9 @@ pub fn Chain.runs(self) -> List<Run<Label>> {
   proved require covers(@found, item_count)
   claim covers(result, item_count) and neighbors_differ(result)
   claim joins_whole_runs(@found, result) and keeps_protected(@found, result)
-  claim every k, part in @found {
+  claim every k, found_run in @found {
     every run in result {
-      if overlap(part, run) { run.label == @labels[k].label }
+      if overlap(found_run, run) { run.label == @labels[k].label }
     }
   }
 
@@ -212,7 +212,7 @@ pub fn Chain.runs(self) -> List<Run<Label>> {
 pub spec fn Chain.keeps_label(self, k: Int) -> Bool { @labels[k].label == @found[k].label }
 
 pub spec fn Chain.obeys(self, may_take: pure fn(Run<Label>, Run<Label>) -> Bool) -> Bool {
-  every k, part in @found { may_have_label(part, @labels[k].label, may_take) }
+  every k, found_run in @found { may_have_label(found_run, @labels[k].label, may_take) }
 }
 
 pub spec fn Chain.run_count(self) -> Int { live_count(@slots) }
@@ -279,7 +279,7 @@ spec fn skips_only_retired<Label>(slots: [Slot<Label>]) -> Bool {
 }
 
 // A live slot's run is made of the found runs from its own slot up to the next live one.
-spec fn holds_parts<Label: Equal>(slots: [Slot<Label>], found: [Run<Label>]) -> Bool {
+spec fn holds_found_runs<Label: Equal>(slots: [Slot<Label>], found: [Run<Label>]) -> Bool {
   every at, slot in slots {
     if slot.is_live {
       at < slot.next <= found.size
@@ -290,7 +290,7 @@ spec fn holds_parts<Label: Equal>(slots: [Slot<Label>], found: [Run<Label>]) -> 
   }
 }
 
-spec fn labels_parts<Label: Equal>(slots: [Slot<Label>], labels: [Tag<Label>]) -> Bool {
+spec fn labels_found_runs<Label: Equal>(slots: [Slot<Label>], labels: [Tag<Label>]) -> Bool {
   every at, slot in slots {
     every k, now in labels {
       if slot.is_live and at <= k < slot.next { now.label == slot.run.label }
@@ -298,17 +298,17 @@ spec fn labels_parts<Label: Equal>(slots: [Slot<Label>], labels: [Tag<Label>]) -
   }
 }
 
-spec fn protects_parts<Label: Equal>(slots: [Slot<Label>], found: [Run<Label>]) -> Bool {
+spec fn protects_found_runs<Label: Equal>(slots: [Slot<Label>], found: [Run<Label>]) -> Bool {
   every at, slot in slots {
-    every k, part in found {
-      if slot.is_live and at <= k < slot.next and part.is_protected {
-        slot.run.is_protected and slot.run.label == part.label
+    every k, found_run in found {
+      if slot.is_live and at <= k < slot.next and found_run.is_protected {
+        slot.run.is_protected and slot.run.label == found_run.label
       }
     }
   }
 }
 
-pub proof fn Chain.parts_lie_within(self, at: Size) {
+pub proof fn Chain.found_runs_fit(self, at: Size) {
   require at < @slots.size and @slots[at].is_live
   claim every k in at..@slots[at].next {
     run = @slots[at].run
@@ -316,7 +316,7 @@ pub proof fn Chain.parts_lie_within(self, at: Size) {
   }
 }
 
-// Two runs are separate parts of the total, so their sum can't overflow.
+// Two runs hold separate shares of the total, so their sum can't overflow.
 proof fn Chain.two_runs_fit(self, first: Size, last: Size) {
   require first < last < @slots.size and @slots[first].is_live and @slots[last].is_live
   claim @slots[first].run.length + @slots[last].run.length <= Int.max_value()
@@ -324,6 +324,6 @@ proof fn Chain.two_runs_fit(self, first: Size, last: Size) {
   prove is_joined(@slots[first].run, @found, first, @slots[first].next)
   prove is_joined(@slots[last].run, @found, last, @slots[last].next)
 
-  parts_add_up(@found, first, @slots[first].next, last)
-  parts_add_up(@found, first, last, @slots[last].next)
+  lengths_add_up(@found, first, @slots[first].next, last)
+  lengths_add_up(@found, first, last, @slots[last].next)
 }

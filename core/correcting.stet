@@ -106,46 +106,46 @@ pub spec fn holds_stretch<Label: Equal>(
   }
 }
 
-// No item outside the stretch has another label in corrected.
+// No item outside the stretch has another label in after.
 pub spec fn keeps_outside<Label: Equal>(
-  found: [Run<Label>],
-  corrected: [Run<Label>],
+  before: [Run<Label>],
+  after: [Run<Label>],
   start: Int,
   end: Int,
 ) -> Bool {
-  every run in corrected {
-    every part in found {
-      from = max(run.start, part.start)
-      to = min(run.end, part.end)
-      if from < to and (from < start or end < to) { run.label == part.label }
+  every run in after {
+    every earlier in before {
+      from = max(run.start, earlier.start)
+      to = min(run.end, earlier.end)
+      if from < to and (from < start or end < to) { run.label == earlier.label }
     }
   }
 }
 
 // The stretch is now one part, as long as those that it replaces, and the others are as they were.
 pub spec fn joins_only_stretch<Label: Equal>(
-  found: [Run<Label>],
-  corrected: [Run<Label>],
+  before: [Run<Label>],
+  after: [Run<Label>],
   start: Int,
   end: Int,
 ) -> Bool {
-  (every part in corrected {
+  (every part in after {
     if part.end <= start or end <= part.start {
-      found.has(part)
+      before.has(part)
     } else {
-      part.start == start and part.end == end and spans_whole_runs(part, found)
+      part.start == start and part.end == end and spans_whole_runs(part, before)
     }
   })
-    and every part in found {
-      if part.end <= start or end <= part.start { corrected.has(part) }
+    and every part in before {
+      if part.end <= start or end <= part.start { after.has(part) }
     }
 }
 
-// The run spans some whole found runs, and is as long as they are together.
-spec fn spans_whole_runs<Label>(run: Run<Label>, found: [Run<Label>]) -> Bool {
+// The run spans some whole runs, and is as long as they are together.
+spec fn spans_whole_runs<Label>(run: Run<Label>, runs: [Run<Label>]) -> Bool {
   opaque
 
-  any first in 0..found.size {
-    any last in first..found.size { spans(run, found, first, last + 1) }
+  any first in 0..runs.size {
+    any last in first..runs.size { spans(run, runs, first, last + 1) }
   }
 }

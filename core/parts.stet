@@ -5,7 +5,7 @@ part proofs/parts
 
 import ./run {
   Run, covering_runs_are_in_order, covers, every_item_has_a_run, is_joined, joins_whole_runs,
-  neighbors_differ, overlap, parts_add_up, total_length,
+  neighbors_differ, overlap, lengths_add_up, total_length,
 }
 
 // Each part is a correction's stretch, or a found run that no correction holds. So neighbors may
@@ -50,8 +50,8 @@ pub fn join<Label: Equal + Copy + Owned>(parts: [Run<Label>]) -> List<Run<Label>
       invariant joined.is_protected == any k in first..next { parts[k].is_protected }
       invariant every k in first..next { parts[k].label == joined.label }
 
-      // The sum can't overflow, since it's part of the total.
-      proof parts_add_up(parts, first, next, next + 1)
+      // The sum can't overflow, since it's no more than the total.
+      proof lengths_add_up(parts, first, next, next + 1)
       joined.end = parts[next].end
       joined.length += parts[next].length
       joined.is_protected = joined.is_protected or parts[next].is_protected
@@ -59,7 +59,7 @@ pub fn join<Label: Equal + Copy + Owned>(parts: [Run<Label>]) -> List<Run<Label>
     }
 
     prove is_joined(joined, parts, first, next)
-    proof parts_add_up(parts, 0, first, next)
+    proof lengths_add_up(parts, 0, first, next)
     runs.push(joined)
     first = next
   }

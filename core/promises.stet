@@ -3,11 +3,13 @@
 import ./limits { AllLimits }
 import ./run { Run, overlap }
 
-// No item of a protected run in found has another label in cleaned, or has lost its protection.
-pub spec fn keeps_protected<Label: Equal>(found: [Run<Label>], cleaned: [Run<Label>]) -> Bool {
-  every run in cleaned {
-    every part in found {
-      if part.is_protected and overlap(part, run) { run.label == part.label and run.is_protected }
+// No item of a protected run in before has another label in after, or has lost its protection.
+pub spec fn keeps_protected<Label: Equal>(before: [Run<Label>], after: [Run<Label>]) -> Bool {
+  every run in after {
+    every earlier in before {
+      if earlier.is_protected and overlap(earlier, run) {
+        run.label == earlier.label and run.is_protected
+      }
     }
   }
 }
@@ -20,9 +22,10 @@ pub spec fn keeps_long<Label: Key + Copy + Owned>(
   limits: AllLimits<Label>,
 ) -> Bool {
   every run in cleaned {
-    every part in found {
-      is_real = part.length >= limits.minimum(part.label) and limits.resists_bridges(part, found)
-      if is_real and overlap(part, run) { run.label == part.label }
+    every found_run in found {
+      is_real = found_run.length >= limits.minimum(found_run.label)
+        and limits.resists_bridges(found_run, found)
+      if is_real and overlap(found_run, run) { run.label == found_run.label }
     }
   }
 }
@@ -34,23 +37,23 @@ pub spec fn obeys_may_take<Label: Equal>(
   may_take: pure fn(Run<Label>, Run<Label>) -> Bool,
 ) -> Bool {
   every run in cleaned {
-    every part in found {
-      if overlap(part, run) { may_have_label(part, run.label, may_take) }
+    every found_run in found {
+      if overlap(found_run, run) { may_have_label(found_run, run.label, may_take) }
     }
   }
 }
 
-// The label is the part's own, or a run with that label may take one that holds the part.
+// The label is the found run's own, or a run with that label may take one that holds it.
 pub spec fn may_have_label<Label: Equal>(
-  part: Run<Label>,
+  found_run: Run<Label>,
   label: Label,
   may_take: pure fn(Run<Label>, Run<Label>) -> Bool,
 ) -> Bool {
-  label == part.label or any taker: Run<Label> {
+  label == found_run.label or any taker: Run<Label> {
     any scrap: Run<Label> {
       taker.label == label
-        and scrap.start <= part.start
-        and part.end <= scrap.end
+        and scrap.start <= found_run.start
+        and found_run.end <= scrap.end
         and may_take(taker, scrap)
     }
   }

@@ -12,7 +12,7 @@ pub data Run<Label> {
   is_protected: Bool = false,
 }
 
-// Returns this run's part of the items that it was found in.
+// Returns this run's slice of the items that it was found in.
 pub fn Run.items<Label, Item>(self, all: [Item]) -> [Item] {
   require @start <= @end <= all.size
 
@@ -56,36 +56,36 @@ pub spec fn measures<Label, Item>(
   }
 }
 
-// Each cleaned run is some whole found runs, joined. It's as long as they are together, it's
+// Each run in after is some whole runs of before, joined. It's as long as they are together, it's
 // protected only if one of them is, and it has the label of one of them.
-pub spec fn joins_whole_runs<Label: Equal>(found: [Run<Label>], cleaned: [Run<Label>]) -> Bool {
-  every run in cleaned {
-    any first in 0..found.size {
-      any last in first..found.size { is_joined(run, found, first, last + 1) }
+pub spec fn joins_whole_runs<Label: Equal>(before: [Run<Label>], after: [Run<Label>]) -> Bool {
+  every run in after {
+    any first in 0..before.size {
+      any last in first..before.size { is_joined(run, before, first, last + 1) }
     }
   }
 }
 
-// The run is what joining found[from..to] makes.
+// Joining runs[from..to] makes the joined run.
 pub spec fn is_joined<Label: Equal>(
-  run: Run<Label>,
-  found: [Run<Label>],
+  joined: Run<Label>,
+  runs: [Run<Label>],
   from: Int,
   to: Int,
 ) -> Bool {
   opaque
 
-  spans(run, found, from, to)
-    and run.is_protected == (any k in from..to { found[k].is_protected })
-    and any k in from..to { found[k].label == run.label }
+  spans(joined, runs, from, to)
+    and joined.is_protected == (any k in from..to { runs[k].is_protected })
+    and any k in from..to { runs[k].label == joined.label }
 }
 
-// The run starts and ends where found[from..to] do, and is as long as they are together.
-pub spec fn spans<Label>(run: Run<Label>, found: [Run<Label>], from: Int, to: Int) -> Bool {
-  0 <= from < to <= found.size
-    and run.start == found[from].start
-    and run.end == found[to - 1].end
-    and run.length == total_length(found[from..to])
+// The run starts and ends where runs[from..to] do, and is as long as they are together.
+pub spec fn spans<Label>(run: Run<Label>, runs: [Run<Label>], from: Int, to: Int) -> Bool {
+  0 <= from < to <= runs.size
+    and run.start == runs[from].start
+    and run.end == runs[to - 1].end
+    and run.length == total_length(runs[from..to])
 }
 
 pub spec fn total_length<Label>(runs: [Run<Label>]) -> Int { runs.sum(run => run.length) }
@@ -105,14 +105,14 @@ pub proof fn every_item_has_a_run<Label>(runs: [Run<Label>], item_count: Int, in
   }
 }
 
-pub proof fn parts_add_up<Label>(runs: [Run<Label>], from: Int, middle: Int, to: Int) {
+pub proof fn lengths_add_up<Label>(runs: [Run<Label>], from: Int, middle: Int, to: Int) {
   require 0 <= from <= middle <= to <= runs.size
   claim total_length(runs[from..middle]) + total_length(runs[middle..to])
     == total_length(runs[from..to])
   claim total_length(runs[from..to]) <= total_length(runs)
 }
 
-pub proof fn parts_fit_between<Label>(runs: [Run<Label>], from: Int, to: Int) {
+pub proof fn lengths_fit_between<Label>(runs: [Run<Label>], from: Int, to: Int) {
   require 0 <= from <= runs.size, 0 <= to <= runs.size
   claim every k in from..to {
     runs[k].length <= total_length(runs[..to]) - total_length(runs[..from])

@@ -74,7 +74,10 @@ test "neighbors that fail the test stay apart, though both match an older run" {
 
 type Reading = Int where 0 <= it <= 12
 
-test "runs part exactly where the neighbor test fails" (readings: List<Reading>, look_past: Size) {
+test "items are cut exactly where the neighbor test fails" (
+  readings: List<Reading>,
+  look_past: Size,
+) {
   runs = streaks.by_neighbors(readings, (a, b) => is_close(a, b), _ => 1, look_past).runs
   expect runs.flat_map(run => run.items(readings)) == readings
   for index in 1..readings.size {

@@ -35,9 +35,9 @@ pub proof fn joining_keeps_outside<Label: Equal>(
   claim keeps_outside(runs, corrected, start, end)
 
   prove every run in corrected {
-    every found in runs {
-      every index in max(run.start, found.start)..min(run.end, found.end) {
-        if index < start or end <= index { run.label == found.label }
+    every earlier in runs {
+      every index in max(run.start, earlier.start)..min(run.end, earlier.end) {
+        if index < start or end <= index { run.label == earlier.label }
       }
     }
   } by {
