@@ -1,9 +1,9 @@
 // Bridges breaks. A break is all that lies between a run and the next run with the same label.
 
-import ./breaks { Break, Breaks, bounds_lengths, has_no_protected, is_match }
+import ./blockers { Blockers }
+import ./breaks { Break, Breaks, bounds_lengths, is_match }
 import ./chain { Chain }
 import ./limits { AllLimits }
-import ./promises { may_have_label }
 import ./run { Run, are_in_order, neighbors_differ, total_length }
 
 // Links the runs into a chain, and bridges the breaks in it that the limits allow.
@@ -20,7 +20,7 @@ pub fn bridge_breaks<Label: Key + Copy + Owned>(
   }
 
   var chain = Chain.new(runs), breaks = Breaks.new(runs, limits)
-  var blockers = List<Size>.filled_by(runs.size, at => at)
+  var blockers = Blockers.new(chain)
   var waiting = Map<Size, List<Break>>()  // The breaks that were refused, by their blockers' slots.
   for at in 0..runs.size { breaks.enqueue_after(chain, at) }
 
@@ -29,7 +29,7 @@ pub fn bridge_breaks<Label: Key + Copy + Owned>(
     invariant chain.found == runs and breaks.follows(chain) and identical(breaks.limits, limits)
     invariant breaks.tracks_live_runs(chain) and chain.obeys(may_take)
     invariant bounds_lengths(breaks.queue, chain)
-    invariant blockers.size == runs.size and holds_breaks(waiting, runs)
+    invariant blockers.fits(chain) and holds_breaks(waiting, runs)
     invariant every k, run in runs {
       if limits.resists_bridges(run, runs) { chain.keeps_label(k) }
     }
@@ -37,7 +37,7 @@ pub fn bridge_breaks<Label: Key + Copy + Owned>(
     if not next.is_current(chain) { continue }
     Break { first, last, .. } = next
     start = chain.slots[first].next
-    if find_blocker(chain, first, last, start, edit blockers, limits, may_take) is some(blocker) {
+    if blockers.find(chain, first, last, start, limits, may_take) is some(blocker) {
       // Only a break that starts with a run of no length can have an equally long one inside it.
       if chain.slots[start].run.length == 0 { waiting.get_or_insert(blocker, []).push(next) }
       continue
@@ -85,112 +85,6 @@ fn wake<Label: Equal + Copy + Owned>(
   woken.keys().filter(outer => outer.first < first and last < outer.last)
 }
 
-// A break is bridged whole or not at all, so any one of its runs can block it. This looks for
-// one from slot start on.
-//
-// A long break can come up many times, and many can overlap. So each slot that's read on the way to
-// a blocker remembers it in blockers, where it's tried first the next time. A slot starts out with
-// itself there. That's only a guess, since the run may have gone, or may not block this break.
-fn find_blocker<Label: Key + Copy + Owned>(
-  chain: Chain<Label>,
-  first: Size,
-  last: Size,
-  start: Size,
-  edit blockers: List<Size>,
-  limits: AllLimits<Label>,
-  may_take: pure fn(Run<Label>, Run<Label>) -> Bool,
-) -> Size? {
-  proved require first < start <= last < chain.slots.size and chain.slots[start].is_live
-  proved require chain.slots[first].run.label == chain.slots[last].run.label
-  proved require blockers.size == chain.slots.size
-  claim blockers.size == chain.slots.size
-  claim if result is none {
-    every k in start..last {
-      may_have_label(chain.found[k], chain.slots[first].run.label, may_take)
-    }
-  }
-
-  claim if result is none { has_no_protected(chain, start - 1, last) }
-  claim if result is none {
-    every k in start..last {
-      not (chain.keeps_label(k) and limits.is_firm(chain.found[k]))
-    }
-  }
-
-  // A stale guess never keeps a break from being bridged.
-  claim if result is some(at) {
-    first < at < last
-      and chain.slots[at].is_live
-      and blocks(chain, at, first, last, limits, may_take)
-  }
-
-  slots = chain.slots[..]
-  var at = start
-  while at < last {
-    decreases slots.size - at
-    invariant start <= at <= slots.size and (at == slots.size or slots[at].is_live)
-
-    guess = blockers[at]
-    if at < guess < last
-        and slots[guess].is_live
-        and blocks(chain, guess, first, last, limits, may_take) {
-      remember(edit blockers, chain, start, at, guess)
-      return guess
-    }
-
-    if blocks(chain, at, first, last, limits, may_take) {
-      remember(edit blockers, chain, start, at, at)
-      return at
-    }
-
-    // A run that isn't firm holds no firm found run with its label, since none is longer than it.
-    proof chain.found_runs_fit(at)
-    at = slots[at].next
-  }
-
-  none
-}
-
-// The run in slot at is protected or firm, or neither side of the break may take it.
-fn blocks<Label: Key + Copy + Owned>(
-  chain: Chain<Label>,
-  at: Size,
-  first: Size,
-  last: Size,
-  limits: AllLimits<Label>,
-  may_take: pure fn(Run<Label>, Run<Label>) -> Bool,
-) -> Bool {
-  proved require first < at < last < chain.slots.size
-
-  slots = chain.slots[..]
-  run = slots[at].run
-  run.is_protected
-    or limits.is_firm(run)
-    or not (may_take(slots[first].run, run) or may_take(slots[last].run, run))
-}
-
-// Notes the blocker in each live slot in start..end.
-fn remember<Label: Equal + Copy + Owned>(
-  edit blockers: List<Size>,
-  chain: Chain<Label>,
-  start: Size,
-  end: Size,
-  blocker: Size,
-) {
-  proved require start <= end < chain.slots.size and chain.slots[start].is_live
-  proved require blockers.size == chain.slots.size
-  claim blockers.size == chain.slots.size
-
-  var at = start
-  while at < end {
-    decreases chain.slots.size - at
-    invariant at <= chain.slots.size and (at == chain.slots.size or chain.slots[at].is_live)
-
-    blockers[at] = blocker
-    at = chain.slots[at].next
-  }
-}
-
 spec fn holds_breaks<Label: Equal>(waiting: Map<Size, List<Break>>, runs: [Run<Label>]) -> Bool {
   every _, refused in waiting {
     every entry in refused { is_match(runs, entry.first, entry.last) }
@@ -206,7 +100,7 @@ fn retry<Label: Key + Copy + Owned>(
   woken: [Break],
   joined: Size,
   edit waiting: Map<Size, List<Break>>,
-  edit blockers: List<Size>,
+  edit blockers: Blockers,
   may_take: pure fn(Run<Label>, Run<Label>) -> Bool,
 ) {
   proved require breaks.follows(chain) and breaks.tracks_live_runs(chain)
@@ -215,26 +109,18 @@ fn retry<Label: Key + Copy + Owned>(
     is_match(chain.found, outer.first, outer.last) and outer.first < joined < outer.last
   }
 
-  proved require blockers.size == chain.slots.size and holds_breaks(waiting, chain.found)
-  claim blockers.size == chain.slots.size and holds_breaks(waiting, chain.found)
+  proved require blockers.fits(chain) and holds_breaks(waiting, chain.found)
+  claim blockers.fits(chain) and holds_breaks(waiting, chain.found)
   claim breaks.found == old breaks.found and identical(breaks.limits, old breaks.limits)
   claim if bounds_lengths(old breaks.queue, chain) { bounds_lengths(breaks.queue, chain) }
   claim breaks.tracks_live_runs(chain)
 
   for outer in woken {
-    invariant blockers.size == chain.slots.size and holds_breaks(waiting, chain.found)
+    invariant blockers.fits(chain) and holds_breaks(waiting, chain.found)
     invariant breaks.found == old breaks.found and breaks.tracks_live_runs(chain)
 
     if not outer.is_current(chain) { continue }
-    match find_blocker(
-      chain,
-      outer.first,
-      outer.last,
-      joined,
-      edit blockers,
-      breaks.limits,
-      may_take,
-    ) {
+    match blockers.find(chain, outer.first, outer.last, joined, breaks.limits, may_take) {
       some(blocker) => waiting.get_or_insert(blocker, []).push(outer)
       none => breaks.enqueue_after(chain, outer.first)
     }
