@@ -12,8 +12,8 @@ import ./run { Run }
 // may have gone, or may not block this break.
 pub type Blockers { guesses: List<Size> }
 
-// Each slot starts out with itself as its guess.
-pub fn Blockers.new<Label: Equal + Copy + Owned>(chain: Chain<Label>) -> Blockers {
+// Each slot starts out with itself as its guess. Bridging measures 2% slower if this isn't inline.
+pub inline fn Blockers.new<Label: Equal + Copy + Owned>(chain: Chain<Label>) -> Blockers {
   claim result.fits(chain)
 
   Blockers { guesses: List<Size>.filled_by(chain.slots.size, at => at) }
