@@ -8,7 +8,7 @@ import ./core/bridging
 import ./core/correcting
 import ./core/grouping
 import ./core/limits { AllLimits }
-import ./core/parts { Parts, are_parts_of }
+import ./core/parts { Remembered, as_runs }
 import ./core/promises { is_fully_absorbed, keeps_long, keeps_protected, obeys_may_take }
 import ./core/report
 import ./core/run {
@@ -28,24 +28,18 @@ pub type BadLength = grouping.BadLength
 pub type Timeline<Label: Key + Copy + Owned> {
   pub readonly runs: List<Run<Label>>,
   pub readonly item_count: Size,
-  joined_from: Parts<Label>? = none,  // This is none while each run is a single part.
+  remembered: Remembered<Label> = Remembered.nothing(),
 }
   claim covers(@runs, @item_count)
   claim neighbors_differ(@runs)
   claim total_length(@runs) <= Int.max_value()
-  claim if @joined_from is some(parts) {
-    covers(parts.runs, @item_count)
-      and total_length(parts.runs) <= Int.max_value()
-      and are_parts_of(parts.runs, @runs)
-  }
+  claim @remembered.fits(@runs, @item_count)
 
 // Without this, the private field would keep callers from comparing timelines.
 Timeline is Equal
 
 // The runs as a correction sees them, before it joins those that share a label.
-internal spec fn Timeline.parts(self) -> [Run<Label>] {
-  if @joined_from is some(parts) { parts.runs } else { @runs }
-}
+internal spec fn Timeline.parts(self) -> [Run<Label>] { @remembered.as_runs(@runs) }
 
 // Groups adjacent items that have equal labels. To measure a run by its number of items, pass
 // `_ => 1` for length_of. A label can't be a borrow, so to label a line by itself, pass
@@ -130,12 +124,11 @@ pub fn Timeline.protecting(self, should_protect: pure fn(Run<Label>) -> Bool) ->
 
   proof covering_runs_are_in_order(@runs, @item_count)
   runs = @runs.map(run => Run { ..run, is_protected: run.is_protected or should_protect(run) })
-  before = @joined_from else return Timeline { runs, item_count: @item_count }
-  after = before.protecting(@runs, should_protect)
-  proof parts.protecting_keeps_parts(
-    before.runs, after.runs, @runs, runs, @item_count, should_protect,
+  remembered = @remembered.protecting(@runs, should_protect)
+  proof parts.protecting_keeps_the_fit(
+    @remembered, remembered, @runs, runs, @item_count, should_protect,
   )
-  Timeline { runs, item_count: @item_count, joined_from: after }
+  Timeline { runs, item_count: @item_count, remembered }
 }
 
 // Why a correction was refused: empty, backwards, out_of_range(position), inside_run(position) or
@@ -165,26 +158,14 @@ pub fn Timeline.correcting(self, start: Int, end: Int, label: Label) -> Timeline
 
   proof covering_runs_are_in_order(@runs, @item_count)
   proof correcting.whole_runs_can_be_corrected(@parts(), @runs, @item_count, start, end, label)
-  corrected = correcting.correct_stretch(
-    (copy @joined_from) else Parts.of(@runs),
-    @item_count,
-    start,
-    end,
-    label,
-  )
-  runs = parts.join(corrected.runs)
-  proof parts.parts_have_runs(corrected.runs, runs, @item_count)
-  proof correcting.joining_keeps_outside(
-    @parts(),
-    @runs,
-    corrected.runs,
-    runs,
-    @item_count,
-    start,
-    end,
-  )
-  joined_from = if corrected.runs == runs { none } else { corrected }
-  Timeline { runs, item_count: @item_count, joined_from }
+  corrected =
+    correcting.correct_stretch(@remembered.parts_of(@runs), @item_count, start, end, label)
+  runs = parts.join(corrected)
+  spec after = as_runs(corrected)
+  proof parts.parts_have_runs(after, runs, @item_count)
+  proof correcting.joining_keeps_outside(@parts(), @runs, after, runs, @item_count, start, end)
+  remembered = Remembered.of(corrected, runs)
+  Timeline { runs, item_count: @item_count, remembered }
 }
 
 // One label's own limits: { minimum, bridge_under, firm_length, support }. Each is optional.

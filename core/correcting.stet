@@ -2,7 +2,7 @@
 
 part proofs/correcting
 
-import ./parts { Parts, lie_within, parts_have_runs }
+import ./parts { Part, as_runs, lie_within, parts_have_runs }
 import ./promises { keeps_protected }
 import ./run {
   Run, covering_runs_are_in_order, covers, every_item_has_a_run, reaches_into, spans, total_length,
@@ -29,53 +29,48 @@ pub BadCorrection is Shown {
 
 // Makes the items start..end one protected part that has this label.
 pub fn correct_stretch<Label: Equal + Copy + Owned>(
-  take parts: Parts<Label>,
+  take parts: List<Part<Label>>,
   item_count: Size,
   start: Int,
   end: Int,
   label: Label,
-) -> Parts<Label> fails BadCorrection {
-  proved require covers(parts.runs, item_count) and total_length(parts.runs) <= Int.max_value()
-  claim succeeds == can_correct(parts.runs, start, end, label)
-  claim if succeeds { covers(result.runs, item_count) }
-  claim if succeeds { total_length(result.runs) == total_length(parts.runs) }
-  claim if succeeds { joins_only_stretch(parts.runs, result.runs, start, end) }
-  claim if succeeds { holds_stretch(result.runs, start, end, label) }
-  claim if succeeds { keeps_outside(parts.runs, result.runs, start, end) }
-  claim if succeeds { keeps_protected(parts.runs, result.runs) }
+) -> List<Part<Label>> fails BadCorrection {
+  spec before = as_runs(old parts)
+  proved require covers(before, item_count) and total_length(before) <= Int.max_value()
+  claim succeeds == can_correct(before, start, end, label)
+  claim if succeeds { covers(as_runs(result), item_count) }
+  claim if succeeds { total_length(as_runs(result)) == total_length(before) }
+  claim if succeeds { joins_only_stretch(before, as_runs(result), start, end) }
+  claim if succeeds { holds_stretch(as_runs(result), start, end, label) }
+  claim if succeeds { keeps_outside(before, as_runs(result), start, end) }
+  claim if succeeds { keeps_protected(before, as_runs(result)) }
 
-  var runs = take parts.runs, protected_from = take parts.protected_from
-  proof covering_runs_are_in_order(runs, item_count)
+  proof covering_runs_are_in_order(before, item_count)
   if start == end { fail :empty }
   if start > end { fail :backwards }
   if start < 0 { fail :out_of_range(start) }
   if end > item_count { fail :out_of_range(end) }
 
-  first = runs.find_where(run => run.start == start) else fail :inside_run(start)
-  last = runs.find_where(run => run.end == end) else fail :inside_run(end)
+  first = parts.find_where(part => part.run.start == start) else fail :inside_run(start)
+  last = first + (parts[first..].find_where(part => part.run.end == end) else fail :inside_run(end))
   for at in first..last + 1 {
-    if runs[at].is_protected and runs[at].label != label { fail :protected(protected_from[at]) }
+    part = parts[at]
+    if part.run.is_protected and part.run.label != label { fail :protected(part.protected_from) }
   }
 
-  stretch = Run {
-    label,
-    start,
-    end,
-    length: runs[first..last + 1].sum(run => run.length),
-    is_protected: true,
-  }
+  length = parts[first..last + 1].sum(part => part.run.length)
+  stretch = Run { label, start, end, length, is_protected: true }
 
-  // A user's release proves this again for their own labels, and is slow to find it unaided.
-  prove spans_whole_runs(stretch, runs)
+  // A user's release proves these again for their own labels, and is slow to find them unaided.
+  proof stretch_spans_its_parts(parts, first, last, stretch)
+  proof splicing_keeps_the_total(before, first, last, stretch)
 
-  spec spliced = runs[..first] + [stretch] + runs[last + 1..]
-  runs[first] = stretch
-  runs.remove_range(first + 1, last + 1)
-  prove runs == spliced
-
-  // The stretch keeps its first part's entry, since it may start inside a run that's protected.
-  protected_from.remove_range(first + 1, last + 1)
-  Parts { runs, protected_from }
+  // The stretch keeps its first part's protected_from, since it may start inside a protected run.
+  spec spliced = before[..first] + [stretch] + before[last + 1..]
+  parts[first].run = stretch
+  parts.remove_range(first + 1, last + 1)
+  prove as_runs(parts) == spliced
+  parts
 }
 
 // The stretch is one or more of these runs, whole, and those that are protected already have the

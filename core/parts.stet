@@ -8,58 +8,84 @@ import ./run {
   neighbors_differ, overlap, lengths_add_up, total_length,
 }
 
-// Each part is a correction's stretch, or a found run that no correction holds. So neighbors may
-// share a label, and a part is only protected if the caller corrected or protected it.
-pub data Parts<Label> {
-  runs: List<Run<Label>>,
+// A correction's stretch, or a found run that lies in none. So neighbors may share a label, and a
+// part is only protected if the caller corrected or protected it.
+pub data Part<Label> {
+  run: Run<Label>,
 
-  // For each part, the position that a refusal names. That's its own start, unless it starts inside
-  // a joined run that the caller protected, and then it's that run's.
-  protected_from: List<Size>,
-} where protected_from.size == runs.size
+  // The position that a refusal names. That's the part's own start, unless it starts inside a
+  // joined run that the caller protected, and then it's that run's.
+  protected_from: Size,
+}
 
-pub fn Parts.of<Label: Copy + Owned>(runs: [Run<Label>]) -> Parts<Label> {
-  Parts { runs: copy runs, protected_from: runs.map(run => run.start) }
+// What a timeline remembers of its parts: all of them if any run is joined, and otherwise nothing,
+// since its runs then say it all. Timelines are compared field by field, so one that remembered
+// more than it had to would be unequal to another that answers every correction alike.
+pub type Remembered<Label> { parts: List<Part<Label>> }
+
+pub Remembered is Equal
+
+// For runs that are each a single part.
+pub fn Remembered.nothing() -> Remembered<Label> { Remembered { parts: [] } }
+
+// For the runs that these parts were joined into.
+pub fn Remembered.of(take parts: List<Part<Label>>, runs: [Run<Label>]) -> Remembered<Label> {
+  if parts.size == runs.size { Remembered.nothing() } else { Remembered { parts } }
+}
+
+// Returns all the parts of these runs.
+pub fn Remembered.parts_of<Label: Equal + Copy + Owned>(
+  self,
+  runs: [Run<Label>],
+) -> List<Part<Label>> {
+  claim as_runs(result) == @as_runs(runs)
+
+  if not @parts.is_empty() { return copy @parts }
+  runs.map(run => Part { run, protected_from: run.start })
 }
 
 // Makes one run of each row of parts that share a label.
-pub fn join<Label: Equal + Copy + Owned>(parts: [Run<Label>]) -> List<Run<Label>> {
-  spec item_count = parts.last()?.end else 0
-  proved require covers(parts, item_count) and total_length(parts) <= Int.max_value()
+pub fn join<Label: Equal + Copy + Owned>(parts: [Part<Label>]) -> List<Run<Label>> {
+  spec unjoined = as_runs(parts)
+  spec item_count = unjoined.last()?.end else 0
+  proved require covers(unjoined, item_count) and total_length(unjoined) <= Int.max_value()
   claim covers(result, item_count) and neighbors_differ(result)
-  claim total_length(result) == total_length(parts)
-  claim are_parts_of(parts, result)
+  claim total_length(result) == total_length(unjoined)
+  claim are_parts_of(unjoined, result)
+  claim result.size < parts.size or result == unjoined
 
   var runs = List<Run<Label>>(), first: Size = 0
   runs.reserve(parts.size)
-  proof covering_runs_are_in_order(parts, item_count)
+  proof covering_runs_are_in_order(unjoined, item_count)
   while first < parts.size {
     decreases parts.size - first
     invariant first <= parts.size
-      and covers(runs, if first == 0 { 0 } else { parts[first - 1].end })
-    invariant neighbors_differ(runs) and total_length(runs) == total_length(parts[..first])
-    invariant if 0 < first < parts.size { runs[runs.size - 1].label != parts[first].label }
-    invariant are_parts_of(parts, runs)
+      and covers(runs, if first == 0 { 0 } else { unjoined[first - 1].end })
+    invariant neighbors_differ(runs) and total_length(runs) == total_length(unjoined[..first])
+    invariant if 0 < first < parts.size { runs[runs.size - 1].label != unjoined[first].label }
+    invariant are_parts_of(unjoined, runs)
+    invariant runs.size < first or runs == unjoined[..first]
 
-    var joined = parts[first], next = first + 1
-    while next < parts.size and parts[next].label == joined.label {
+    var joined = parts[first].run, next = first + 1
+    while next < parts.size and parts[next].run.label == joined.label {
       decreases parts.size - next
       invariant first < next <= parts.size
-      invariant joined.start == parts[first].start and joined.end == parts[next - 1].end
-      invariant joined.length == total_length(parts[first..next])
-      invariant joined.is_protected == any k in first..next { parts[k].is_protected }
-      invariant every k in first..next { parts[k].label == joined.label }
+      invariant joined.start == unjoined[first].start and joined.end == unjoined[next - 1].end
+      invariant joined.length == total_length(unjoined[first..next])
+      invariant joined.is_protected == any k in first..next { unjoined[k].is_protected }
+      invariant every k in first..next { unjoined[k].label == joined.label }
 
       // The sum can't overflow, since it's no more than the total.
-      proof lengths_add_up(parts, first, next, next + 1)
-      joined.end = parts[next].end
-      joined.length += parts[next].length
-      joined.is_protected = joined.is_protected or parts[next].is_protected
+      proof lengths_add_up(unjoined, first, next, next + 1)
+      added = parts[next].run
+      joined.end = added.end
+      joined.length += added.length
+      joined.is_protected = joined.is_protected or added.is_protected
       next += 1
     }
 
-    prove is_joined(joined, parts, first, next)
-    proof lengths_add_up(parts, 0, first, next)
+    prove is_joined(joined, unjoined, first, next)
+    proof lengths_add_up(unjoined, 0, first, next)
     runs.push(joined)
     first = next
   }
@@ -67,47 +93,67 @@ pub fn join<Label: Equal + Copy + Owned>(parts: [Run<Label>]) -> List<Run<Label>
   runs
 }
 
-// Protects every part of each run that passes the test.
-pub fn Parts.protecting<Label: Equal + Copy + Owned>(
+// Protects every remembered part of each run that passes the test.
+pub fn Remembered.protecting<Label: Equal + Copy + Owned>(
   self,
   runs: [Run<Label>],
   should_protect: pure fn(Run<Label>) -> Bool,
-) -> Parts<Label> {
+) -> Remembered<Label> {
   spec item_count = runs.last()?.end else 0
-  proved require covers(runs, item_count) and covers(@runs, item_count)
-  proved require are_parts_of(@runs, runs)
-  claim protects_chosen(@runs, result.runs, runs, should_protect)
+  spec before = as_runs(@parts)
+  proved require covers(runs, item_count) and @fits(runs, item_count)
+  claim protects_chosen(before, as_runs(result.parts), runs, should_protect)
 
-  var parts = copy self, holder: Size = 0, is_chosen = false
+  var parts = copy @parts, holder: Size = 0, is_chosen = false
   proof covering_runs_are_in_order(runs, item_count)
-  for at, part in @runs {
+  for at, part in @parts {
     invariant at == 0 and holder == 0
       or (at > 0
         and holder < runs.size
-        and runs[holder].start < @runs[at - 1].end <= runs[holder].end)
-    invariant if at > 0 and @runs[at - 1].end < runs[holder].end {
+        and runs[holder].start < before[at - 1].end <= runs[holder].end)
+    invariant if at > 0 and before[at - 1].end < runs[holder].end {
       is_chosen == should_protect(runs[holder])
     }
 
-    invariant protects_chosen(@runs[..at], parts.runs[..at], runs, should_protect)
-    invariant every k in at..@runs.size { parts.runs[k] == @runs[k] }
+    invariant parts.size == @parts.size
+    invariant protects_chosen(before[..at], as_runs(parts)[..at], runs, should_protect)
+    invariant every k in at..parts.size { parts[k] == @parts[k] }
 
-    if runs[holder].end == part.start { holder += 1 }
+    if runs[holder].end == part.run.start { holder += 1 }
     run = runs[holder]
 
-    // A joined run shows as protected, but only the test says whether all of it is.
-    if run.start == part.start {
-      is_chosen = not (part.is_protected and part.end == run.end) and should_protect(run)
+    // A joined run is asked about though it shows as protected, since some of its parts may not be.
+    if part.run.start == run.start {
+      is_joined_run = part.run.end < run.end
+      should_ask = is_joined_run or not part.run.is_protected
+      is_chosen = should_ask and should_protect(run)
     }
 
     if is_chosen {
-      parts.runs[at].is_protected = true
-      parts.protected_from[at] = run.start
+      parts[at].run.is_protected = true
+      parts[at].protected_from = run.start
     }
   }
 
-  parts
+  Remembered { parts }
 }
+
+// Either nothing is remembered, or some of these runs are joined and it's their parts that are.
+pub spec fn Remembered.fits<Label: Equal>(self, runs: [Run<Label>], item_count: Int) -> Bool {
+  unjoined = as_runs(@parts)
+  @parts.size == 0
+    or (runs.size < @parts.size
+      and covers(unjoined, item_count)
+      and total_length(unjoined) <= Int.max_value()
+      and are_parts_of(unjoined, runs))
+}
+
+// What parts_of returns, as the claims speak of it.
+pub spec fn Remembered.as_runs(self, runs: [Run<Label>]) -> [Run<Label>] {
+  if @parts.size == 0 { runs } else { as_runs(@parts) }
+}
+
+pub spec fn as_runs<Label>(parts: [Part<Label>]) -> [Run<Label>] { parts.map(part => part.run) }
 
 // The parts of each run that passes the test are now protected, and nothing else has changed.
 pub spec fn protects_chosen<Label: Equal>(

@@ -1,6 +1,38 @@
-// Carries what's known of correcting the parts over to the runs that they're joined into.
+// Facts about correcting the parts, and what follows for the runs that they're joined into.
 
 part of correcting
+
+proof fn stretch_spans_its_parts<Label: Equal>(
+  parts: [Part<Label>],
+  first: Int,
+  last: Int,
+  stretch: Run<Label>,
+) {
+  require 0 <= first <= last < parts.size
+  require stretch.start == parts[first].run.start, stretch.end == parts[last].run.end
+  require stretch.length == parts[first..last + 1].sum(part => part.run.length)
+  claim spans(stretch, as_runs(parts), first, last + 1)
+  claim spans_whole_runs(stretch, as_runs(parts))
+
+  part_lengths_add_up(parts, first, last + 1)
+}
+
+proof fn part_lengths_add_up<Label>(parts: [Part<Label>], from: Int, to: Int) {
+  require 0 <= from <= to <= parts.size
+  claim parts[from..to].sum(part => part.run.length) == total_length(as_runs(parts)[from..to])
+
+  if from < to { part_lengths_add_up(parts, from, to - 1) }
+}
+
+proof fn splicing_keeps_the_total<Label>(
+  runs: [Run<Label>],
+  first: Int,
+  last: Int,
+  stretch: Run<Label>,
+) {
+  require spans(stretch, runs, first, last + 1)
+  claim total_length(runs[..first] + [stretch] + runs[last + 1..]) == total_length(runs)
+}
 
 pub proof fn whole_runs_can_be_corrected<Label: Equal>(
   parts: [Run<Label>],

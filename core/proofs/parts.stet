@@ -2,7 +2,36 @@
 
 part of parts
 
-pub proof fn protecting_keeps_parts<Label: Equal>(
+pub proof fn protecting_keeps_the_fit<Label: Equal>(
+  before: Remembered<Label>,
+  after: Remembered<Label>,
+  runs: [Run<Label>],
+  protected: [Run<Label>],
+  item_count: Int,
+  should_protect: pure fn(Run<Label>) -> Bool,
+) {
+  require covers(runs, item_count), before.fits(runs, item_count)
+  require protects_chosen(as_runs(before.parts), as_runs(after.parts), runs, should_protect)
+  require protected.size == runs.size
+  require every i, run in runs {
+    protected[i] == Run { ..run, is_protected: run.is_protected or should_protect(run) }
+  }
+
+  claim after.fits(protected, item_count)
+
+  if before.parts.size > 0 {
+    protecting_keeps_parts(
+      as_runs(before.parts),
+      as_runs(after.parts),
+      runs,
+      protected,
+      item_count,
+      should_protect,
+    )
+  }
+}
+
+proof fn protecting_keeps_parts<Label: Equal>(
   before: [Run<Label>],
   after: [Run<Label>],
   runs: [Run<Label>],
