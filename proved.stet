@@ -63,32 +63,35 @@ pub fn correct_both(timeline: Timeline<Int>, first: Correction, second: Correcti
   _ = correcting_any(once, second)
 }
 
+// A neighbor, and a scrap that it might take.
 pub type Pair = (Run<Int>, Run<Int>)
 
-pub fn clean_by_any_rules(
-  timeline: Timeline<Int>,
+// Any options that clean could be given. scores stands for prefer, and allowed for may_take.
+pub data Options {
   minimum: Length,
   bridge_under: Length?,
   scores: Map<Pair, Int>,
   allowed: Set<Pair>,
   limits: Map<Int, Limits>,
-) -> Cleaned<Int> {
+}
+
+pub fn clean_with_any_options(timeline: Timeline<Int>, options: Options) -> Cleaned<Int> {
   claim never panics
 
   // No run is under its own label's minimum, unless it's protected or no neighbor may take it.
   claim every i, run in result.runs {
-    if run.length < minimum_of(run.label, minimum, limits) and not run.is_protected {
-      (i == 0 or not allowed.has((result.runs[i - 1], run)))
-        and (i == result.runs.size - 1 or not allowed.has((result.runs[i + 1], run)))
+    if run.length < options.minimum_of(run.label) and not run.is_protected {
+      (i == 0 or not options.allowed.has((result.runs[i - 1], run)))
+        and (i == result.runs.size - 1 or not options.allowed.has((result.runs[i + 1], run)))
     }
   }
 
   // Unless a break limit is given, no label's minimum can cost another label a real run.
-  claim if gives_no_break_limit(bridge_under, limits) {
+  claim if options.gives_no_break_limit() {
     every run in result.runs {
       every found_run in timeline.runs {
-        is_real = found_run.length >= minimum
-          and found_run.length >= minimum_of(found_run.label, minimum, limits)
+        is_real = found_run.length >= options.minimum
+          and found_run.length >= options.minimum_of(found_run.label)
         if is_real and has_item_in(run, found_run.start, found_run.end) {
           run.label == found_run.label
         }
@@ -97,11 +100,11 @@ pub fn clean_by_any_rules(
   }
 
   timeline.clean(
-    minimum,
-    bridge_under,
-    prefer: (neighbor, scrap) => scores.get((neighbor, scrap)) else 0,
-    may_take: (neighbor, scrap) => allowed.has((neighbor, scrap)),
-    limits: limits,
+    options.minimum,
+    options.bridge_under,
+    prefer: (neighbor, scrap) => options.scores.get((neighbor, scrap)) else 0,
+    may_take: (neighbor, scrap) => options.allowed.has((neighbor, scrap)),
+    limits: options.limits,
   )
 }
 
@@ -141,14 +144,7 @@ pub fn correcting_nested_labels(
 
 // A Timeline doesn't hold its items, so the claims on clean can only speak of runs. These follow
 // the whole way from the items to the result, and state the rules in terms of the items.
-pub fn group_and_clean(
-  items: [Item],
-  minimum: Length,
-  bridge_under: Length?,
-  scores: Map<Pair, Int>,
-  allowed: Set<Pair>,
-  limits: Map<Int, Limits>,
-) -> Cleaned<Int> {
+pub fn group_and_clean(items: [Item], options: Options) -> Cleaned<Int> {
   claim fails
     == (items.any(item => item.length < 0) or items.sum(item => item.length) > Int.max_value())
   claim if succeeds {
@@ -167,9 +163,7 @@ pub fn group_and_clean(
   claim if succeeds {
     every run in result.runs {
       every i in run.start..run.end {
-        if items[i].is_pinned or is_in_safe_row(items, i, minimum, bridge_under, limits) {
-          run.label == items[i].label
-        }
+        if items[i].is_pinned or is_in_safe_row(items, i, options) { run.label == items[i].label }
       }
     }
   }
@@ -177,33 +171,11 @@ pub fn group_and_clean(
   claim if succeeds { reports_changes(result.relabeled, result.runs, items) }
 
   found = by_any_key(items).protecting(run => run.items(items).any(item => item.is_pinned))
-  cleaned = clean_by_any_rules(found, minimum, bridge_under, scores, allowed, limits)
+  cleaned = clean_with_any_options(found, options)
   proof joining_keeps_lengths(found.runs, cleaned.runs, items)
   proof changes_are_of_items(found.runs, cleaned.runs, cleaned.relabeled, items)
   proof joining_keeps_pins_and_labels(found.runs, cleaned.runs, items)
-  prove every i in 0..items.size {
-    any found_run in found.runs {
-      found_run.start <= i < found_run.end
-        and found_run.label == items[i].label
-        and (if items[i].is_pinned { found_run.is_protected })
-        and (if is_in_safe_row(items, i, minimum, bridge_under, limits) {
-          is_safe(found_run.label, found_run.length, items, minimum, bridge_under, limits)
-        })
-    }
-  } by {
-    every_item_has_a_run(found.runs, items.size, i)
-    prove every length: Int {
-      every found_run in found.runs {
-        if found_run.start <= i < found_run.end and is_in_row(items, i, length) {
-          found_run.length >= length
-        }
-      }
-    } by {
-      rows_lie_in_runs(found.runs, items, i, length)
-    }
-  }
-
-  proof safe_runs_are_kept(found.runs, cleaned.runs, items, minimum, bridge_under, limits)
+  proof pinned_and_safe_items_are_kept(found.runs, cleaned.runs, items, options)
   cleaned
 }
 
@@ -212,11 +184,7 @@ pub fn group_by_test_and_clean(
   together: [(Item, Item)],
   look_past: Size,
   chosen: [Run<Int>],
-  minimum: Length,
-  bridge_under: Length?,
-  scores: Map<Pair, Int>,
-  allowed: Set<Pair>,
-  limits: Map<Int, Limits>,
+  options: Options,
 ) -> Cleaned<Int> {
   claim fails
     == (items.any(item => item.length < 0) or items.sum(item => item.length) > Int.max_value())
@@ -225,7 +193,7 @@ pub fn group_by_test_and_clean(
   }
 
   found = protecting_any(by_any_test(items, together, look_past), chosen)
-  cleaned = clean_by_any_rules(found, minimum, bridge_under, scores, allowed, limits)
+  cleaned = clean_with_any_options(found, options)
   proof joining_keeps_lengths(found.runs, cleaned.runs, items)
   cleaned
 }
@@ -252,11 +220,7 @@ pub fn correct_and_measure(
 pub fn correct_and_clean(
   timeline: Timeline<Int>,
   corrections: [Correction],
-  minimum: Length,
-  bridge_under: Length?,
-  scores: Map<Pair, Int>,
-  allowed: Set<Pair>,
-  limits: Map<Int, Limits>,
+  options: Options,
 ) -> Cleaned<Int> {
   // Neither cleaning nor a later correction takes a corrected item's label away.
   claim if succeeds {
@@ -300,7 +264,7 @@ pub fn correct_and_clean(
     holds_stretch(corrected.runs, made.start, made.end, made.label)
   }
 
-  clean_by_any_rules(corrected, minimum, bridge_under, scores, allowed, limits)
+  clean_with_any_options(corrected, options)
 }
 
 // This restates overlapping, so that the claims here don't rest on the package's test for it.
@@ -320,44 +284,34 @@ spec fn reports_changes(changes: [Relabel<Int>], runs: [Run<Int>], items: [Item]
   }
 }
 
-spec fn gives_no_break_limit(bridge_under: Length?, limits: Map<Int, Limits>) -> Bool {
-  bridge_under is none and every _, own in limits { own.bridge_under is none }
+spec fn Options.gives_no_break_limit(self) -> Bool {
+  @bridge_under is none and every _, own in @limits { own.bridge_under is none }
 }
 
 // This restates which minimum applies, so that the claims here don't rest on the package's lookup.
-spec fn minimum_of(label: Int, minimum: Length, limits: Map<Int, Limits>) -> Int {
-  if limits.get(label) is some(own) and own.minimum is some(length) { length } else { minimum }
+spec fn Options.minimum_of(self, label: Int) -> Int {
+  if @limits.get(label) is some(own) and own.minimum is some(length) { length } else { @minimum }
+}
+
+spec fn Options.all_limits(self) -> AllLimits<Int> {
+  AllLimits { general_minimum: @minimum, general_bridge_under: @bridge_under, own: @limits }
 }
 
 // The length reaches the label's minimum, and either its firm length or every other label's break
 // limit.
-spec fn is_safe(
-  label: Int,
-  length: Int,
-  items: [Item],
-  minimum: Length,
-  bridge_under: Length?,
-  limits: Map<Int, Limits>,
-) -> Bool {
-  given = AllLimits { general_minimum: minimum, general_bridge_under: bridge_under, own: limits }
-  is_firm = limits.get(label) is some(own) and own.firm_length is some(firm) and length >= firm
+spec fn is_safe(label: Int, length: Int, items: [Item], options: Options) -> Bool {
+  is_firm =
+    options.limits.get(label) is some(own) and own.firm_length is some(firm) and length >= firm
   fits_no_break = every item in items {
-    item.label == label or length >= given.given_break_limit(item.label)
+    item.label == label or length >= options.all_limits().given_break_limit(item.label)
   }
 
-  length >= minimum_of(label, minimum, limits) and (is_firm or fits_no_break)
+  length >= options.minimum_of(label) and (is_firm or fits_no_break)
 }
 
-spec fn is_in_safe_row(
-  items: [Item],
-  index: Size,
-  minimum: Length,
-  bridge_under: Length?,
-  limits: Map<Int, Limits>,
-) -> Bool {
+spec fn is_in_safe_row(items: [Item], index: Size, options: Options) -> Bool {
   any length: Int {
-    is_in_row(items, index, length)
-      and is_safe(items[index].label, length, items, minimum, bridge_under, limits)
+    is_in_row(items, index, length) and is_safe(items[index].label, length, items, options)
   }
 }
 

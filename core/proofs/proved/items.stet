@@ -88,29 +88,64 @@ proof fn safe_runs_are_kept(
   found: [Run<Int>],
   cleaned: [Run<Int>],
   items: [Item],
-  minimum: Length,
-  bridge_under: Length?,
-  limits: Map<Int, Limits>,
+  options: Options,
 ) {
-  spec given = AllLimits {
-    general_minimum: minimum,
-    general_bridge_under: bridge_under,
-    own: limits,
-  }
-
-  require keeps_long(found, cleaned, given)
+  require keeps_long(found, cleaned, options.all_limits())
   require every found_run in found {
     found_run.start < items.size and items[found_run.start].label == found_run.label
   }
 
   claim every run in cleaned {
     every found_run in found {
-      if overlap(found_run, run)
-          and is_safe(found_run.label, found_run.length, items, minimum, bridge_under, limits) {
+      if overlap(found_run, run) and is_safe(found_run.label, found_run.length, items, options) {
         run.label == found_run.label
       }
     }
   }
+}
+
+proof fn pinned_and_safe_items_are_kept(
+  found: [Run<Int>],
+  cleaned: [Run<Int>],
+  items: [Item],
+  options: Options,
+) {
+  require covers(found, items.size), covers(cleaned, items.size), neighbors_differ(found)
+  require measures(found, items, item => item.length), every item in items { item.length >= 0 }
+  require every run in found {
+    every i in run.start..run.end {
+      items[i].label == run.label and if items[i].is_pinned { run.is_protected }
+    }
+  }
+
+  require keeps_protected(found, cleaned), keeps_long(found, cleaned, options.all_limits())
+  claim every run in cleaned {
+    every i in run.start..run.end {
+      if items[i].is_pinned or is_in_safe_row(items, i, options) { run.label == items[i].label }
+    }
+  }
+
+  prove every i in 0..items.size {
+    any run in found {
+      run.start <= i < run.end
+        and run.label == items[i].label
+        and (if items[i].is_pinned { run.is_protected })
+        and (if is_in_safe_row(items, i, options) {
+          is_safe(run.label, run.length, items, options)
+        })
+    }
+  } by {
+    every_item_has_a_run(found, items.size, i)
+    prove every length: Int {
+      every run in found {
+        if run.start <= i < run.end and is_in_row(items, i, length) { run.length >= length }
+      }
+    } by {
+      rows_lie_in_runs(found, items, i, length)
+    }
+  }
+
+  safe_runs_are_kept(found, cleaned, items, options)
 }
 
 proof fn changes_are_of_items(
