@@ -18,7 +18,6 @@
 ## Other rules
 - Of two equally short scraps the earlier goes first, and of two equally preferred neighbors the earlier takes the scrap.
 - A break may be several runs, even ones that reach their own minimums. It's measured by their total length, and is bridged whole or not at all. None of its runs may be protected or firm, and for each, one side or the other must be allowed to take it.
-- Bridging isn't tried again after absorbing.
 - A scrap can take another scrap, and a protected run can take in others.
 - A scrap between two runs with the same label joins both, even if only one of them may take it.
 - A scrap or a break that was refused gets another turn when a run beside it changes, and a break also when a run inside it does.

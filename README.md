@@ -1,7 +1,18 @@
 # streaks
-A Stet package that groups adjacent items into runs, bridges brief interruptions, and absorbs runs too short to count. When a phone labels one minute of a drive as walking, it gives you back the whole drive.
+This Stet package tidies a list of labeled items in which a few labels are wrong. Say that a phone labels each minute as walking, driving or still. One wrong minute chops a long drive in two, and this gives you back the whole drive.
 
-Add it to your project with `stet add DIR local/streaks`, where DIR is this folder.
+It first groups adjacent items that have the same label into *runs*. It then *cleans* them, by bridging brief interruptions and absorbing runs that are too short to count. You get the cleaned runs, the longest run of each label, and a list of the items that were relabeled.
+
+## A first example
+Make a program and add the package to it. Here DIR stands for the full path of this folder.
+
+```sh
+stet new trip tool empty
+cd trip
+stet add DIR local/streaks
+```
+
+Save this as src/main.stet, and run it with `stet run src/main.stet`. It groups five legs by their activity, and keeps only the runs of three minutes or more.
 
 ```stet
 import local/streaks
@@ -31,7 +42,7 @@ leg 1 was still
 leg 3 was walking
 ```
 
-demo/main.stet is a longer example. `stet build demo/main.stet -o tmp/demo` builds it.
+For a longer example, run `stet run demo/main.stet` in this folder.
 
 ## Finding runs
 | Call | What it does |
@@ -75,6 +86,10 @@ d 1
 Of equally long breaks, the one whose two *sides*, the matching runs, have the greater total length goes first. So with a minimum of 3, `ddddwwdwdddd` is one drive. A side counts at the length that it has by then, and if the totals are equal too, the break that ends first goes first.
 
 Long sides never outrank a shorter break, so two blips close together can still join into a run that's long enough to keep. With a minimum of 3, `ddddwwdwwdddd` becomes `dddd wwwww dddd`. To stop that, have `may_take` ask for `neighbor.length >= 3`, though a list with no run that long is then left as it is.
+
+**That cure can erase a noisy trip.** Write `d2` for an item with the label d and a length of 2. With a minimum of 3, `s30 w1 d2 w1 d2 w1 d2 s30` is cleaned into `s31 d8 s30`. If only a neighbor with a length of 3 or more may take anything, it becomes `s69`.
+
+**A cleaned day can still hold a short break,** since bridging isn't tried again after absorbing. With [the commute limits](#giving-each-label-its-own-limits), `d30 s4 w2 s1 d30` is cleaned into `d34 w2 d31`, though `d34 w2 d31` would be cleaned into one drive.
 
 | Option | Default | Meaning |
 |-|-|-|
@@ -220,7 +235,7 @@ So corrections that could each be made alone, and that don't overlap, can be mad
 To keep the other runs, confirm them too. You can confirm every cleaned run, in any order, and cleaning then gives the same labels and lengths as before, with nothing relabeled.
 
 ## Releasing a careful program
-A program that says `must only panic explicitly` can read a found, corrected or cleaned run's part of the list that it grouped, and its release proves that the run lies within the list.
+A program that says `must only panic explicitly` can read a found, corrected or cleaned run's slice of the list that it grouped, and its release proves that the run lies within the list.
 
 A release can't prove that of a run that's passed to your closure, such as the scrap in `may_take`. So there, test `scrap.start <= scrap.end <= legs.size` before you read its items. The test always passes, if that's the list that you grouped. Do the same in `prefer` and `protecting`.
 
@@ -257,54 +272,62 @@ driving for [20, 1, 15]
 still for [2]
 ```
 
+A program that says `must not panic` can't be released if it calls `correcting`. One that only groups and cleans Ints can be.
+
+## Calling it from Python
+You can write a package that wraps this one, and release that for Python. Its functions have to fail with a type of its own, and not with `BadLength`, or the release is refused.
+
 ## Speed
-Cleaning n runs takes about n log n steps, with or without limits: bench/main.stet cleans two million noisy items in a few seconds. These can make it quadratic:
+Cleaning n runs takes about n log n steps, with or without limits, and it also takes a step for each item. So a list of millions of items takes time even if it has only a few runs. bench/main.stet cleans two million noisy items in a few seconds.
+
+These can make it quadratic:
 - A `may_take` or `prefer` that reads the scrap's items, like the one above, if scraps hold many thousands of items.
+- A `prefer` that reads the neighbor's items, if one run grows by taking thousands of scraps.
 - A `may_take` that blocks a break of thousands of runs at a different run each time, as when thousands of labels recur around it and each refuses its own.
 - A `look_past` in the thousands, since each run may be tested against that many.
 
 A correction takes about n steps for n runs found, however many items they hold.
 
-## What's proved
-Of finding runs:
-- Joining the runs gives back the items exactly, and neighboring runs never share a label. Both still hold after cleaning.
-- A run's length is the sum of its items' lengths, and no run starts out protected. Grouping fails exactly when a length is negative or the total is too large.
-- `by_key` puts each item in a run with that item's label.
-- `by_neighbors` cuts where the test fails, and nowhere else. A run only reuses a number if its first item passes the test with the last item before it that has that number.
-- `protecting` protects the whole of each run that passes its test, and changes nothing else.
+## What's proved and what's tested
+These are the promises that you're likeliest to rely on, and they're proved:
+- **No item is lost.** Joining the runs gives back your items exactly, and neighboring runs never share a label. Both still hold after correcting and cleaning.
+- **No scrap is left that could be absorbed.** After cleaning, no run is under its own label's minimum, unless it's protected or no neighbor may take it.
+- **What you protect or correct keeps its label** through cleaning, whatever the limits.
+- **A long run keeps its label.** If you give no break limit, cleaning never relabels a found run that reaches both its own minimum and the general one.
+- **You're told of every change.** `relabeled` lists each item whose label cleaning changed, once and in order, with its old and new labels. It lists no others.
 
-Of correcting, where a *part* is an earlier correction's stretch, or a found run that lies in none:
-- A correction is made exactly when its stretch is one or more whole parts, and it would relabel none that you corrected or protected.
-- The stretch then lies in one protected run with your label. No item outside the stretch gets another label, and each part outside it is left as it was.
-- Joining the runs still gives back the items, neighbors still differ, and each run's length is still the sum of its items' lengths. A run is protected exactly if you corrected or protected one of its parts.
-- If two corrections could each be made alone, and don't overlap, either can be made after the other.
-- After any number of corrections, the items of each come out of cleaning with its label, whatever the limits, and none is reported as relabeled. The items that you'd protected keep their labels too.
+Which short runs get joined is only tested. The proofs would allow bridging nothing, or giving a scrap to the neighbor that you like less.
 
-Of cleaning, with any limits:
-- Each cleaned run is made of whole runs that were found. Its length is the sum of its items' lengths, its label is that of one of those runs, and it's protected exactly if one of them was.
-- No run is left under its own label's minimum, unless it's protected or no neighbor may take it.
-- Cleaning never relabels a protected run.
-- Nor does it relabel a run that was long enough when it was found. It has to reach its own minimum, and also either its firm length or every other label's break limit.
-- So if you give no break limit, a found run that reaches both its own minimum and the general one keeps its label.
-- No break is bridged unless it's under its sides' break limit and those sides reach their support. That's proved of the bridging step alone, and absorbing a scrap can still join those sides.
-- An item never gets a label that `may_take` refuses to every scrap with that item in it, as in ["never turn a still leg into driving"](#cleaning-them). Other kinds of rule are only tested.
-- `relabeled` has every item whose label changed, once each and in order, with the right labels, and has no others.
-- `longest` has exactly one run for each label that's left, which is its longest, and they come longest first. The earlier run wins each tie.
+The proofs are for Int labels, with any limits and any closures. For Texts and nested labels, they cover only what one call of `by_key`, `correcting` or `clean` returns, with any limits and the default for each other option. Your own release proves some of the claims again, for your labels.
 
-Grouping, protecting, correcting and cleaning never panic, unless your closure does, memory runs out or you pass a negative limit. Correcting and cleaning always end.
+### Also proved
+**Finding runs.** `by_key` puts each item in a run with that item's label. `by_neighbors` cuts where the test fails, and nowhere else. It only reuses a number if the run's first item passes the test with the last item before it that has that number. A run's length is the sum of its items' lengths, and grouping fails exactly when a length is negative or the total is too large.
 
-**Where the proofs stop.** All of that is proved for Int labels, with any limits and any closures. For Texts and nested labels, the proofs cover what one call of `by_key`, `correcting` or `clean` returns, with any limits and the default for each other option, but not that it never panics. Your own release proves some of the claims again, for your labels.
+**Protecting.** No run starts out protected. `protecting` protects the whole of each run that passes its test, and changes nothing else.
 
-**Only tested,** mostly against slow, plain models:
-- That no break that could be bridged is left when absorbing starts. The proofs would allow bridging nothing.
-- That a run blocks a break if it only grew firm through a bridge, and that `clean` hands your `support` to the bridging step.
-- The order of bridging: that a break is never bridged while a shorter one could be, or an equally long one with longer sides.
-- Which short runs are joined: the shortest-first order, the choice of neighbor, and that a run which grows to its minimum is then kept.
-- That a `may_take` is obeyed if it goes by the scrap's label, by either run's length or protection, or by where the neighbor is.
-- The exact numbers that `by_neighbors` gives: that a run does pick up the nearest match, and only within `look_past`.
-- That corrections which don't overlap give the same runs in any order, and that confirming every cleaned run keeps them all.
-- Which item a `BadLength` names, which reason and position a `BadCorrection` gives, and that a long list takes nowhere near quadratic time.
+**Cleaning.** Each cleaned run is made of whole found runs, and is as long as they are together. It has the label of one of them, and it's protected exactly if one of them was. `longest` holds the longest run of each label that's left, longest first, and the earlier run wins each tie.
 
-**Checked at run time:** `run.items` panics if it's given too short a list, and so does passing a negative `minimum`, `bridge_under` or `look_past`, or putting a negative number in a `Limits`.
+**What cleaning leaves alone.** With any limits, a found run keeps its label if it reaches its own minimum, and also either its firm length or every other label's break limit. An item never gets a label that `may_take` refuses to every scrap with that item in it, as in ["never turn a still leg into driving"](#cleaning-them). The bridging step takes no break unless it's under its sides' break limit and those sides reach their support, though absorbing a scrap can still join those sides.
 
-**To check the proofs,** run `stet prove`. It notes a few claims that the demo alone doesn't reach or leaves empty, and `stet prove proved.stet` proves those. If you change a proof in core/, run slow/release_every_kind_of_label.sh to see that users can still release.
+**Correcting.** A *part* is an earlier correction's stretch, or a found run that lies in none. A correction is made exactly when its stretch is one or more whole parts, and it would relabel none that you corrected or protected. The stretch then lies in one protected run with your label, and each part outside it is left as it was. Each run is still as long as its items together, and is protected exactly if you corrected or protected one of its parts.
+
+**Several corrections.** If two corrections could each be made alone, and don't overlap, either can be made after the other. After any number of them, the items of each come out of cleaning with its label, and none is reported as relabeled.
+
+**Panics.** With Int labels, grouping, protecting, correcting and cleaning never panic, unless your closure does, memory runs out or you pass a negative limit. Correcting and cleaning always end.
+
+### Only tested
+Most of these are compared with slow, plain models:
+- Bridging goes on until no break is left that it could bridge. It takes the shortest break first, and then the one with the longer sides.
+- A run blocks a break even if it only grew firm through a bridge, and `clean` hands your `support` to the bridging step.
+- Scraps go shortest first, each to the neighbor that you prefer, and a run that grows to its minimum is then kept.
+- A `may_take` is obeyed if it goes by the scrap's label, by either run's length or protection, or by where the neighbor is.
+- `by_neighbors` picks up the nearest match, and only within `look_past`.
+- Corrections that don't overlap give the same runs in any order, and confirming every cleaned run keeps them all.
+- A `BadLength` names the right item, and a `BadCorrection` gives the right reason and position.
+- A long list takes nowhere near quadratic time.
+
+### Checked at run time
+`run.items` panics if it's given too short a list. So does passing a negative `minimum`, `bridge_under` or `look_past`, or putting a negative number in a `Limits`.
+
+### Checking it yourself
+`stet test --scripts` runs the tests and this page's examples, and `stet prove` checks the proofs. It notes a few claims that the demo alone doesn't reach or leaves empty, and `stet prove proved.stet` proves those. If you change a proof in core/, run slow/release_every_kind_of_label.sh to see that users can still release.
