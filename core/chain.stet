@@ -324,6 +324,7 @@ proof fn Chain.two_runs_fit(self, first: Size, last: Size) {
   prove is_joined(@slots[first].run, @found, first, @slots[first].next)
   prove is_joined(@slots[last].run, @found, last, @slots[last].next)
 
+  // The first run lies in found[first..last], and the second comes straight after that.
   lengths_add_up(@found, first, @slots[first].next, last)
   lengths_add_up(@found, first, last, @slots[last].next)
 }

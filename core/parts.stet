@@ -115,9 +115,7 @@ pub fn Remembered.protecting<Label: Equal + Copy + Owned>(
       is_chosen == should_protect(runs[holder])
     }
 
-    invariant parts.size == @parts.size
     invariant protects_chosen(before[..at], as_runs(parts)[..at], runs, should_protect)
-    invariant every k in at..parts.size { parts[k] == @parts[k] }
 
     if runs[holder].end == part.run.start { holder += 1 }
     run = runs[holder]

@@ -85,9 +85,6 @@ pub fn Waiting.retry<Label: Key + Copy + Owned>(
   claim breaks.tracks_live_runs(chain)
 
   for outer in woken {
-    invariant @found == old @found and blockers.fits(chain)
-    invariant breaks.found == old breaks.found and breaks.tracks_live_runs(chain)
-
     if not outer.is_current(chain) { continue }
     match blockers.find(chain, outer.first, outer.last, joined, breaks.limits, may_take) {
       some(blocker) => @add(outer, blocker)

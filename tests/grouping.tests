@@ -100,7 +100,7 @@ test "a neighbor test refuses bad lengths too, and names the item" {
     == "the lengths up to item 1 add up to more than an Int holds"
 }
 
-// Numbers the runs as NOTES.md says, going by whole runs, where the package goes by items.
+// Numbers the runs as README.md and NOTES.md say. It goes by whole runs, and the package by items.
 fn plain_numbers(readings: [Int], look_past: Size) -> List<Int> {
   var runs = List<List<Int>>()
   for index, reading in readings {

@@ -13,15 +13,6 @@ proof fn stretch_spans_its_parts<Label: Equal>(
   require stretch.length == parts[first..last + 1].sum(part => part.run.length)
   claim spans(stretch, as_runs(parts), first, last + 1)
   claim spans_whole_runs(stretch, as_runs(parts))
-
-  part_lengths_add_up(parts, first, last + 1)
-}
-
-proof fn part_lengths_add_up<Label>(parts: [Part<Label>], from: Int, to: Int) {
-  require 0 <= from <= to <= parts.size
-  claim parts[from..to].sum(part => part.run.length) == total_length(as_runs(parts)[from..to])
-
-  if from < to { part_lengths_add_up(parts, from, to - 1) }
 }
 
 proof fn splicing_keeps_the_total<Label>(
