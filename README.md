@@ -272,7 +272,7 @@ driving for [20, 1, 15]
 still for [2]
 ```
 
-A program that says `must not panic` can't be released if it calls `correcting`. One that only groups and cleans Ints can be.
+A program that says `must not panic` can be released if it groups and cleans Ints, even if it also calls `correcting`.
 
 ## Calling it from Python
 You can write a package that wraps this one, and release that for Python. Its functions have to fail with a type of its own, and not with `BadLength`, or the release is refused.

@@ -85,3 +85,22 @@ END
 
 stet release
 test "$(out/main a a bb a)" = "[1, 1, 2, 1]"
+
+# So can one that also corrects and protects them.
+cat > src/main.stet <<END
+must not panic
+
+import local/streaks
+
+fn main() {
+  sizes = Env.args().map(word => Int(word.size))
+  corrected = streaks
+    .by_key(sizes, size => size, _ => 1)
+    .correcting(2, 3, 7)
+    .protecting(run => run.start == 0)
+  for run in corrected.clean(minimum: 2).runs { Console.print("{run.items(sizes)}") }
+}
+END
+
+stet release
+test "$(out/main a a bb a | tr -d '\n')" = "[1, 1][2, 1]"
