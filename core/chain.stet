@@ -5,8 +5,8 @@
 
 import ./promises { keeps_protected, may_have_label }
 import ./run {
-  Length, Run, are_in_order, covers, is_joined, joins_whole_runs, neighbors_differ, overlap,
-  lengths_add_up, total_length,
+  Length, Run, are_in_order, covers, is_joined, joins_whole_runs, lengths_add_up, neighbors_differ,
+  overlap, total_length,
 }
 
 pub data Slot<Label> {

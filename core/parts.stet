@@ -5,7 +5,7 @@ part proofs/parts
 
 import ./run {
   Run, covering_runs_are_in_order, covers, every_item_has_a_run, is_joined, joins_whole_runs,
-  neighbors_differ, overlap, lengths_add_up, total_length,
+  lengths_add_up, neighbors_differ, overlap, total_length,
 }
 
 // A correction's stretch, or a found run that lies in none. So neighbors may share a label, and a
