@@ -122,8 +122,9 @@ pub fn Remembered.protecting<Label: Equal + Copy + Owned>(
 
     // A joined run is asked about though it shows as protected, since some of its parts may not be.
     if part.run.start == run.start {
+      proof lone_part_is_as_protected(before, runs, item_count, at, holder)
       is_joined_run = part.run.end < run.end
-      should_ask = is_joined_run or not part.run.is_protected
+      should_ask = is_joined_run or not run.is_protected
       is_chosen = should_ask and should_protect(run)
     }
 

@@ -71,6 +71,22 @@ proof fn protecting_keeps_parts<Label: Equal>(
   }
 }
 
+proof fn lone_part_is_as_protected<Label: Equal>(
+  parts: [Run<Label>],
+  runs: [Run<Label>],
+  item_count: Int,
+  at: Int,
+  holder: Int,
+) {
+  require covers(parts, item_count), are_parts_of(parts, runs)
+  require 0 <= at < parts.size, 0 <= holder < runs.size, parts[at].start == runs[holder].start
+  claim if runs[holder].end <= parts[at].end and runs[holder].is_protected {
+    parts[at].is_protected
+  }
+
+  covering_runs_are_in_order(parts, item_count)
+}
+
 proof fn same_lengths_add_up<Label>(before: [Run<Label>], after: [Run<Label>], from: Int, to: Int) {
   require 0 <= from <= to <= before.size, after.size == before.size
   require every k, part in before { after[k].length == part.length }
